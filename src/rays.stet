@@ -80,28 +80,83 @@ fn next_leg(walls: [Wall], start: Point, heading: Heading, limit: Int) -> Leg {
   Leg { start, heading, steps }
 }
 
+// Whether this is a path that sets out on that ray, and has that many steps.
+pub spec fn is_path_along(
+  walls: [Wall],
+  legs: [Leg],
+  start: Point,
+  heading: Heading,
+  steps: Int,
+) -> Bool {
+  is_path(walls, legs)
+    and legs[0].start == start
+    and legs[0].heading == heading
+    and length(legs) == steps
+}
+
 // Returns the path that the ray takes in that many steps, or none if a corner stops it sooner.
 pub fn follow(walls: [Wall], start: Point, heading: Heading, steps: Int) -> List<Leg>? {
   require steps > 0
-  claim if result is some(legs) {
-    is_path(walls, legs)
-      and legs[0].start == start
-      and legs[0].heading == heading
-      and length(legs) == steps
+  claim if result is some(legs) { is_path_along(walls, legs, start, heading, steps) }
+
+  // If there's such a path, it's found.
+  claim every path: [Leg] {
+    if is_path_along(walls, path, start, heading, steps) { result is some(legs) and legs == path }
   }
 
-  var legs = List<Leg>(), left = steps
-  var leg = next_leg(walls, start, heading, left)
-  while leg.steps < left {
-    invariant is_path(walls, legs + [leg]) and length(legs) + left == steps and leg.steps <= left
-    invariant (legs + [leg])[0].start == start and (legs + [leg])[0].heading == heading
+  var legs = List<Leg>(), left = steps, from = start, toward = heading
+  loop {
+    invariant left > 0 and length(legs) + left == steps
+    invariant if legs.is_empty() {
+      from == start and toward == heading
+    } else {
+      is_path_along(walls, legs, start, heading, steps - left)
+        and bounces_into(walls, legs[legs.size - 1], Leg { start: from, heading: toward, steps: 1 })
+    }
+
+    invariant every path: [Leg] {
+      if is_path_along(walls, path, start, heading, steps) { goes_on(path, legs, from, toward) }
+    }
+
+    leg = next_leg(walls, from, toward, left)
+    prove every path: [Leg] {
+      if is_path_along(walls, path, start, heading, steps) {
+        path[legs.size] == leg and (leg.steps == left) == (path.size == legs.size + 1)
+      }
+    } by {
+      next_leg_is_forced(walls, path, legs, leg, left)
+    }
 
     legs.push(leg)
     left -= leg.steps
-    leaving = try Arms.at(walls, leg.end()).rebound(leg.heading)
-    leg = next_leg(walls, leg.end(), leaving, left)
+    if left == 0 { return legs }
+    from = leg.end()
+    toward = try Arms.at(walls, from).rebound(toward)
   }
+}
 
-  legs.push(leg)
-  legs
+// Whether the path begins with the legs in `done`, and then sets out on that ray.
+spec fn goes_on(path: [Leg], done: [Leg], start: Point, heading: Heading) -> Bool {
+  path.size > done.size
+    and path[..done.size] == done
+    and path[done.size].start == start
+    and path[done.size].heading == heading
+}
+
+// A path has no choice but to run to the first wall in its way, or as far as it has left to go.
+proof fn next_leg_is_forced(walls: [Wall], path: [Leg], done: [Leg], leg: Leg, left: Int) {
+  require is_path(walls, path), goes_on(path, done, leg.start, leg.heading)
+  require length(done) + left == length(path), is_clear(walls, leg), leg.steps <= left
+  require leg.steps == left or any wall in walls { is_on(wall, leg.start, leg.heading, leg.steps) }
+  claim path[done.size] == leg
+  claim (leg.steps == left) == (path.size == done.size + 1)
+
+  rest = path[done.size + 1..]
+  prove path == done + [path[done.size]] + rest
+  prove length(rest) >= rest.size
+  prove if rest.size > 0 {
+    any wall in walls { is_on(wall, leg.start, leg.heading, path[done.size].steps) }
+  } by {
+    prove bounces_into(walls, path[done.size], path[done.size + 1])
+  }
 }
