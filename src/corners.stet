@@ -5,7 +5,19 @@ import ./grid { Heading, Point, Sign, Wall }
 // The ways in which wall leads away from a point.
 pub data Arms { north: Bool, east: Bool, south: Bool, west: Bool }
 
+// Whether some wall covers the whole of that stretch.
+spec fn has_wall(walls: [Wall], west: Int, south: Int, east: Int, north: Int) -> Bool {
+  any wall in walls {
+    wall.west <= west and wall.south <= south and east <= wall.east and north <= wall.north
+  }
+}
+
 pub fn Arms.at(walls: [Wall], point: Point) -> Arms {
+  claim result.north == has_wall(walls, point.x, point.y, point.x, point.y + 1)
+  claim result.east == has_wall(walls, point.x, point.y, point.x + 1, point.y)
+  claim result.south == has_wall(walls, point.x, point.y - 1, point.x, point.y)
+  claim result.west == has_wall(walls, point.x - 1, point.y, point.x, point.y)
+
   Arms {
     north: walls.any(wall => wall.touches(point) and wall.north > point.y),
     east: walls.any(wall => wall.touches(point) and wall.east > point.x),

@@ -160,3 +160,74 @@ proof fn next_leg_is_forced(walls: [Wall], path: [Leg], done: [Leg], leg: Leg, l
     prove bounces_into(walls, path[done.size], path[done.size + 1])
   }
 }
+
+// Whether `back` is the same leg, run from its end to its start.
+pub spec fn is_leg_back(leg: Leg, back: Leg) -> Bool {
+  ends_at(leg, back.start) and back.heading == leg.heading.opposite() and back.steps == leg.steps
+}
+
+// Whether `back` is the same path, run from its end to its start.
+pub spec fn is_way_back(legs: [Leg], back: [Leg]) -> Bool {
+  back.size == legs.size
+    and every i in 0..legs.size { is_leg_back(legs[legs.size - 1 - i], back[i]) }
+}
+
+// Sound that can take a path one way can take it the other way too.
+pub proof fn paths_are_reversible(walls: [Wall], legs: [Leg], back: [Leg]) {
+  require is_path(walls, legs), is_way_back(legs, back)
+  claim is_path(walls, back)
+  claim length(back) == length(legs)
+
+  last = legs.size - 1
+  prove every i in 0..back.size { is_clear(walls, back[i]) } by {
+    leg_back_is_clear(walls, legs[last - i], back[i])
+  }
+
+  prove every i in 1..back.size { bounces_into(walls, back[i - 1], back[i]) } by {
+    prove bounces_into(walls, legs[last - i], legs[last - i + 1])
+    prove is_leg_back(legs[last - i], back[i]) and is_leg_back(legs[last - i + 1], back[i - 1])
+  }
+
+  way_back_is_as_long(legs, back)
+}
+
+proof fn leg_back_is_clear(walls: [Wall], leg: Leg, back: Leg) {
+  require is_clear(walls, leg), is_leg_back(leg, back)
+  claim is_clear(walls, back)
+
+  prove every wall in walls {
+    every steps in 1..back.steps { not is_on(wall, back.start, back.heading, steps) }
+  } by {
+    prove not is_on(wall, leg.start, leg.heading, leg.steps - steps)
+  }
+}
+
+proof fn way_back_is_as_long(legs: [Leg], back: [Leg]) {
+  require is_way_back(legs, back)
+  claim length(back) == length(legs)
+
+  if legs.size > 0 { way_back_is_as_long(legs[1..], back[..back.size - 1]) }
+}
+
+// The way back along a path that ends at `end`.
+pub spec fn way_back(legs: [Leg], end: Point) -> [Leg] {
+  claim result.size == legs.size
+  claim every i in 0..legs.size {
+    result[i].start == (if i == 0 { end } else { legs[legs.size - i].start })
+      and result[i].heading == legs[legs.size - 1 - i].heading.opposite()
+      and result[i].steps == legs[legs.size - 1 - i].steps
+  }
+
+  last = legs.last() else return []
+  [Leg { start: end, heading: last.heading.opposite(), steps: last.steps }]
+    + way_back(legs[..legs.size - 1], last.start)
+}
+
+// A bounce never turns a diagonal into a row or a column, or one of those into another.
+pub proof fn keeps_its_slant(walls: [Wall], legs: [Leg], i: Int) {
+  require is_path(walls, legs), 0 <= i < legs.size
+  claim (legs[i].heading.x == 0) == (legs[0].heading.x == 0)
+  claim (legs[i].heading.y == 0) == (legs[0].heading.y == 0)
+
+  if i > 0 { keeps_its_slant(walls, legs, i - 1) }
+}

@@ -1,0 +1,103 @@
+// Traces a path back from a listener toward a mirror image of the source, to see if it's real.
+//
+// If the image is 3 steps east and 2 north, then on a grid that's stretched 2 times in x and 3
+// times in y it's 6 east and 6 north. The path is a diagonal there, which rays.stet follows
+// exactly.
+import ./grid { Heading, Point, Wall }
+import ./rays { Leg, ends_at, is_path, is_path_along, is_way_back }
+
+// The straight line from a listener to an image, which is a path with its bounces unfolded.
+pub data Offset { x: Span, y: Span }
+
+// This is wide enough for the farthest image of a point within the grid's limits.
+pub type Span = Int where -20_000_000 <= it <= 20_000_000
+
+// How many times the grid is stretched in each direction.
+pub data Stretch { x: Int, y: Int } where x > 0 and y > 0
+
+pub fn Stretch.of(offset: Offset) -> Stretch {
+  Stretch { x: max(offset.y.abs(), 1), y: max(offset.x.abs(), 1) }
+}
+
+pub fn Stretch.point(self, point: Point) -> Point { Point { x: point.x * @x, y: point.y * @y } }
+
+pub fn Stretch.walls(self, walls: [Wall]) -> List<Wall> {
+  claim result.size == walls.size
+  claim every i, wall in walls {
+    result[i].west == wall.west * @x
+      and result[i].east == wall.east * @x
+      and result[i].south == wall.south * @y
+      and result[i].north == wall.north * @y
+  }
+
+  walls.map(wall => Wall {
+    west: wall.west * @x,
+    south: wall.south * @y,
+    east: wall.east * @x,
+    north: wall.north * @y,
+    absorption: wall.absorption,
+  })
+}
+
+// Returns the path from `from` that unfolds to `offset`, if it's real and ends at `to`. Its legs
+// are on the stretched grid, and it has none if the offset is zero.
+pub fn trace(walls: [Wall], from: Point, to: Point, offset: Offset) -> List<Leg>? {
+  claim if offset == Offset { x: 0, y: 0 } {
+    (result is not none) == (from == to) and (result else []).is_empty()
+  }
+
+  claim if offset != Offset { x: 0, y: 0 } and result is some(legs) {
+    is_route(walls, legs, from, to, offset)
+  }
+
+  claim every path: [Leg] {
+    if is_route(walls, path, from, to, offset) { result is some(legs) and legs == path }
+  }
+
+  if offset.x == 0 and offset.y == 0 {
+    return if from == to { [] } else { none }
+  }
+
+  stretch = Stretch.of(offset)
+  heading = Heading { x: offset.x.sign(), y: offset.y.sign() }
+  legs = try rays.follow(stretch.walls(walls), stretch.point(from), heading, stretch.x * stretch.y)
+  if legs[legs.size - 1].end() == stretch.point(to) { legs } else { none }
+}
+
+// Whether the legs are a real path between the two points, which unfolds to `offset`.
+pub spec fn is_route(walls: [Wall], legs: [Leg], from: Point, to: Point, offset: Offset) -> Bool {
+  stretch = Stretch.of(offset)
+  is_path(stretch.walls(walls), legs)
+    and legs[0].start == stretch.point(from)
+    and ends_at(legs[legs.size - 1], stretch.point(to))
+    and legs[0].heading.x * rays.length(legs) == offset.x * stretch.x
+    and legs[0].heading.y * rays.length(legs) == offset.y * stretch.y
+}
+
+// What a path unfolds to from its far end: a line that's as long, and points back along the last
+// leg.
+pub spec fn offset_back(offset: Offset, legs: [Leg]) -> Offset {
+  claim result.x.abs() == offset.x.abs() and result.y.abs() == offset.y.abs()
+
+  last = legs.last() else return offset
+  Offset {
+    x: if last.heading.x > 0 { -offset.x.abs() } else { offset.x.abs() },
+    y: if last.heading.y > 0 { -offset.y.abs() } else { offset.y.abs() },
+  }
+}
+
+// If a path is accepted from one end, the same path is accepted from the other.
+pub proof fn tracing_is_reversible(walls: [Wall], a: Point, b: Point, offset: Offset) {
+  claim if trace(walls, a, b, offset) is some(legs) {
+    trace(walls, b, a, offset_back(offset, legs)) is some(back) and is_way_back(legs, back)
+  }
+
+  if trace(walls, a, b, offset) is some(legs) and offset != Offset { x: 0, y: 0 } {
+    stretch = Stretch.of(offset)
+    back = rays.way_back(legs, stretch.point(b))
+    rays.paths_are_reversible(stretch.walls(walls), legs, back)
+    rays.keeps_its_slant(stretch.walls(walls), legs, legs.size - 1)
+    prove Stretch.of(offset_back(offset, legs)) == stretch
+    prove is_route(walls, back, b, a, offset_back(offset, legs))
+  }
+}
