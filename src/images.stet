@@ -1,0 +1,171 @@
+// Mirrors a source through the walls, to propose the images that a listener might hear.
+//
+// Mirroring through every sequence of walls would make walls^bounces images, nearly all of them
+// unheard. So each image keeps the beam of rays that really leave it, and is only mirrored in the
+// walls which that beam reaches. routes.stet has the last word on each image, so proposing too
+// many only costs time, but one that's left out is an echo lost.
+import ./grid { Heading, Point, Wall }
+
+// A beam is measured from its image, with the axes turned so that its rays have x and y >= 0.
+data Frame { image: Point, heading: Heading }
+
+fn Frame.locate(self, x: Int, y: Int) -> Point {
+  Point { x: (x - @image.x) * @heading.x, y: (y - @image.y) * @heading.y }
+}
+
+// The ray from the image through a point of the frame. Rays are ordered from the x axis to the y
+// axis.
+type Ray = Point
+
+fn is_before(a: Ray, b: Ray) -> Bool { a.y * b.x < b.y * a.x }
+
+fn earlier(a: Ray, b: Ray) -> Ray {
+  if is_before(a, b) { a } else { b }
+}
+
+fn later(a: Ray, b: Ray) -> Ray {
+  if is_before(a, b) { b } else { a }
+}
+
+// The line of a wall, in a frame.
+data Mirror { is_vertical: Bool, distance: Int }
+
+fn Mirror.hides(self, point: Point) -> Bool {
+  (if @is_vertical { point.x } else { point.y }) > @distance
+}
+
+fn Frame.mirrored(self, mirror: Mirror) -> Frame {
+  var frame = copy self
+  if mirror.is_vertical {
+    frame.image.x += 2 * mirror.distance * @heading.x
+    frame.heading.x = -@heading.x
+  } else {
+    frame.image.y += 2 * mirror.distance * @heading.y
+    frame.heading.y = -@heading.y
+  }
+
+  frame
+}
+
+// The rays from `first` to `last`, and the mirror at which they end, if they do.
+data Wedge { first: Ray, last: Ray, end: Mirror? }
+
+// The part of a wedge that's past the mirror at which it last bounced.
+data Beam { frame: Frame, start: Mirror?, wedge: Wedge }
+
+// A beam includes its edges, so that a path into a corner is proposed too.
+fn Beam.covers(self, listener: Point) -> Bool {
+  point = @frame.locate(listener.x, listener.y)
+  point.x >= 0
+    and point.y >= 0
+    and not is_before(point, @wedge.first)
+    and not is_before(@wedge.last, point)
+    and not (@start is some(start) and not start.hides(point))
+    and not (@wedge.end is some(end) and end.hides(point))
+}
+
+// The beam's rays that would hit the wall if it were the only one.
+fn Beam.shadow_of(self, wall: Wall) -> Wedge? {
+  var nearest = Point { x: 0, y: 0 }
+  if @start is some(start) {
+    if start.is_vertical { nearest.x = start.distance } else { nearest.y = start.distance }
+  }
+
+  a = @frame.locate(wall.west, wall.south)
+  b = @frame.locate(wall.east, wall.north)
+  far = Point { x: max(a.x, b.x), y: max(a.y, b.y) }
+  if far.x <= nearest.x or far.y <= nearest.y { return none }
+
+  near = Point { x: max(min(a.x, b.x), nearest.x), y: max(min(a.y, b.y), nearest.y) }
+  first = later(Ray { x: far.x, y: near.y }, @wedge.first)
+  last = earlier(Ray { x: near.x, y: far.y }, @wedge.last)
+  if not is_before(first, last) { return none }
+
+  distance = if wall.is_vertical() { far.x } else { far.y }
+  Wedge { first, last, end: Mirror { is_vertical: wall.is_vertical(), distance } }
+}
+
+// The rays of this wedge that reach the shadow's wall before their own end.
+fn Wedge.cut_short_by(self, shadow: Wedge) -> Wedge? {
+  var first = later(@first, shadow.first), last = earlier(@last, shadow.last)
+  if @end is some(end) and shadow.end is some(wall) {
+    if wall.is_vertical == end.is_vertical {
+      if wall.distance >= end.distance { return none }
+    } else if wall.is_vertical {
+      last = earlier(last, Ray { x: wall.distance, y: end.distance })
+    } else {
+      first = later(first, Ray { x: end.distance, y: wall.distance })
+    }
+  }
+
+  if is_before(first, last) { Wedge { first, last, end: shadow.end } } else { none }
+}
+
+// Adds the next wedge of a fan. Joining neighbors makes a wall that's drawn in pieces one mirror.
+fn add_to_fan(edit fan: List<Wedge>, wedge: Wedge) {
+  if not is_before(wedge.first, wedge.last) { return }
+  if edit fan.last() is some(previous) and previous.end == wedge.end {
+    previous.last = wedge.last
+  } else {
+    fan.push(wedge)
+  }
+}
+
+// Splits a beam that has no end yet by the wall that each of its rays hits first.
+fn Beam.split(self, walls: [Wall]) -> List<Wedge> {
+  var fan: List<Wedge> = [@wedge], next = List<Wedge>()
+  for wall in walls {
+    shadow = @shadow_of(wall) else continue
+    for wedge in fan {
+      if wedge.cut_short_by(shadow) is some(cut) {
+        add_to_fan(edit next, Wedge { ..wedge, last: cut.first })
+        add_to_fan(edit next, cut)
+        add_to_fan(edit next, Wedge { ..wedge, first: cut.last })
+      } else {
+        add_to_fan(edit next, wedge)
+      }
+    }
+
+    swap(edit fan, edit next)
+    next.clear()
+  }
+
+  fan
+}
+
+// The images of one source, which serve for every listener.
+pub type Images { beams: List<Beam> }
+
+pub fn Images.of(walls: [Wall], source: Point, bounces: Size) -> Images {
+  var images = Images { beams: [] }
+  quadrant = Wedge { first: Ray { x: 1, y: 0 }, last: Ray { x: 0, y: 1 }, end: none }
+  northeast = Heading { x: 1, y: 1 }
+  northwest = Heading { x: -1, y: 1 }
+  for heading in [northeast, northwest, northeast.opposite(), northwest.opposite()] {
+    frame = Frame { image: source, heading }
+    images.spread(walls, Beam { frame, start: none, wedge: quadrant }, bounces)
+  }
+
+  images
+}
+
+fn Images.spread(edit self, walls: [Wall], beam: Beam, bounces_left: Size) {
+  for wedge in beam.split(walls) {
+    @beams.push(Beam { ..beam, wedge })
+    if bounces_left > 0 and wedge.end is some(mirror) {
+      frame = beam.frame.mirrored(mirror)
+      reflected = Beam { frame, start: mirror, wedge: Wedge { ..wedge, end: none } }
+      @spread(walls, reflected, bounces_left - 1)
+    }
+  }
+}
+
+// Each image appears once, though two orders of the walls in a corner lead to the same one.
+pub fn Images.seen_from(self, listener: Point) -> Set<Point> {
+  var seen = Set<Point>()
+  for beam in @beams {
+    if beam.covers(listener) { seen.add(beam.frame.image) }
+  }
+
+  seen
+}
