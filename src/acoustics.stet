@@ -1,0 +1,76 @@
+// Turns a path into what a listener hears: when, from where, and how much of it.
+import ./grid { Absorption }
+import ./routes { Offset }
+
+// The limits on these keep a delay's arithmetic exact.
+pub type Thousandths = Decimal(3)
+pub type Meters = Thousandths where 0.001 <= it <= 100
+pub type MetersPerSecond = Thousandths where 1 <= it <= 10_000
+pub type SamplesPerSecond = Int where 1 <= it <= 768_000
+
+// What it takes to turn grid steps into audio samples.
+pub data Timing { step: Meters, speed: MetersPerSecond, rate: SamplesPerSecond }
+
+// The square root, rounded down, of a number that's too wide for `Int.isqrt`.
+fn wide_square_root(square: i128) -> Int {
+  require 0 <= square < i128(1 << 62) * (1 << 62)
+  claim 0 <= result < 1 << 62 and result * result <= square < (result + 1) * (result + 1)
+
+  var low = 0, high = 1 << 62
+  while high - low > 1 {
+    invariant 0 <= low < high <= 1 << 62 and low * low <= square < high * high
+
+    middle = low + (high - low) / 2
+    if i128(middle) * middle <= square { low = middle } else { high = middle }
+  }
+
+  low
+}
+
+// Whether sound needs at least that many half samples to go that far. This is
+// `halves / 2 / rate * speed <= sqrt(x² + y²) * step`, squared so that it's exact.
+spec fn takes_at_least(timing: Timing, offset: Offset, halves: Int) -> Bool {
+  covered = halves * timing.speed.units
+  scale = 2 * timing.rate * timing.step.units
+  halves <= 0 or covered * covered <= (offset.x * offset.x + offset.y * offset.y) * (scale * scale)
+}
+
+// The travel time, to the nearest sample. Half a sample rounds up.
+pub fn Timing.delay(self, offset: Offset) -> Int {
+  claim takes_at_least(self, offset, 2 * result - 1)
+  claim not takes_at_least(self, offset, 2 * result + 1)
+
+  scale = i128(2 * @rate * @step.units)
+  root = wide_square_root(i128(offset.x * offset.x + offset.y * offset.y) * (scale * scale))
+  (root + @speed.units) / (2 * @speed.units)
+}
+
+pub type Degrees = Int where 0 <= it < 360
+
+// The way that the listener would turn to face the sound, clockwise from north, to the nearest
+// degree. A source at the listener's own point has none.
+pub fn direction(offset: Offset) -> Degrees? {
+  if offset.x == 0 and offset.y == 0 { return none }
+  degrees = F64(offset.x).atan2(F64(offset.y)).to_degrees().round().to_int()
+    else panic("an angle is finite")
+  degrees.floor_mod(360)
+}
+
+// With more bounces, an energy's exact product wouldn't fit in an Int.
+pub const max_bounces = 8
+pub type Bounces = Int where 0 <= it <= max_bounces
+pub type Energy = Decimal(6)
+
+// The share of the energy that's left after a bounce at each of these. It's rounded up, so that
+// only a wall that absorbs everything leaves 0.
+pub fn energy_after(absorptions: [Absorption]) -> Energy {
+  require absorptions.size <= max_bounces
+
+  var left = 1, whole = 1
+  for absorption in absorptions {
+    left *= 100 - absorption.units
+    whole *= 100
+  }
+
+  Energy.from_ratio(left, whole, :up) else panic("a share is at most 1")
+}
