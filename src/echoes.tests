@@ -1,3 +1,6 @@
+import random
+import ./grid { Absorption }
+import ./model
 import ./samples { at, room, wall }
 
 // A sample is a thousandth of a step, so a delay reads as a distance.
@@ -60,4 +63,63 @@ test "an empty room has every echo once" (
   n: Bounces,
 ) {
   expect heard(room(6, 6), at(x1, y1), at(x2, y2), n).size == 2 * n * n + 2 * n + 1
+}
+
+data Plan { walls: List<Wall>, points: List<Point> }
+
+// The grid is small, so that walls often meet, cross and overlap, and paths often hit corners.
+fn random_plan(seed: u64) -> Plan {
+  var rng = random.new(seed)
+  size = 4 + rng.below(9)
+  var walls = if rng.below(3) > 0 { room(size, size) } else { [] }
+  for _ in 0..rng.below(10) {
+    x = rng.below(size)
+    y = rng.below(size)
+    length = 1 + rng.below(size / 2)
+    absorptions: List<Absorption> = [0, 0.1, 0.25, 0.5, 0.9, 1]
+    absorption = absorptions[rng.below(absorptions.size)]
+    if rng.below(2) == 0 {
+      walls.push(wall(x, y, x + length, y, absorption))
+    } else {
+      walls.push(wall(x, y, x, y + length, absorption))
+    }
+  }
+
+  points = List.filled_by(6, _ => at(rng.below(size), rng.below(size)))
+  Plan { walls, points: points.filter(point => not walls.any(wall => wall.touches(point))) }
+}
+
+fn expect_same_as_model(walls: [Wall], source: Point, listener: Point, max_bounces: Bounces) {
+  found =
+    heard(walls, source, listener, max_bounces).sorted_by(echo => (echo.offset.x, echo.offset.y))
+  expected = model.heard(walls, source, listener, max_bounces).sorted_by(echo => (echo.dx, echo.dy))
+  expect found.map(echo => (Int(echo.offset.x), Int(echo.offset.y), echo.bounces.size))
+    == expected.map(echo => (echo.dx, echo.dy, echo.bounces))
+  for i, echo in found {
+    expect (F64(echo.delay) - expected[i].distance * 1000).abs() <= 0.5
+
+    // An energy is rounded up to a millionth, and the model's has a float's error.
+    expect -0.001 < F64(echo.energy.units) - expected[i].energy * 1_000_000 < 1
+  }
+}
+
+test "the echoes are those that a plain model finds" {
+  for seed in 0..400 {
+    plan = random_plan(u64(seed))
+    for source in plan.points.first_items(2) {
+      for listener in plan.points { expect_same_as_model(plan.walls, source, listener, seed % 6) }
+    }
+  }
+}
+
+test "swapping source and listener keeps every delay and energy" (seed: u64, max_bounces: Bounces) {
+  plan = random_plan(seed)
+  sounds = plan.points.map(point => Sound(plan.walls, point, timing, max_bounces))
+  for i, a in plan.points {
+    for j, b in plan.points[..i] {
+      there = sounds[i].heard_at(b).map(echo => (echo.delay, echo.energy))
+      back = sounds[j].heard_at(a).map(echo => (echo.delay, echo.energy))
+      expect there.sorted() == back.sorted()
+    }
+  }
 }
