@@ -1,0 +1,109 @@
+// Reads a scene file: its walls, sources and listening points, one to a line.
+import ./acoustics { Meters, Thousandths }
+import ./grid { Absorption, Hundredths, Point, Wall }
+
+// Within this limit, the farthest image fits in a `routes.Span`.
+const max_coordinate = 1_000_000
+
+pub data Place { name: Text, point: Point, line_number: Int }
+
+pub type Scene {
+  pub readonly step: Meters,
+  pub readonly walls: List<Wall>,
+  pub readonly sources: List<Place>,
+  pub readonly listeners: List<Place>,
+}
+
+pub table Problem | message: Str {
+  not_utf8        | "this isn't UTF-8 text"
+  unknown_word    | "expected step, wall, source or listener"
+  bad_step        | "expected step METERS, from 0.001 to 100, with at most 3 decimal places"
+  second_step     | "the step was already given"
+  bad_wall        | "expected wall X1 Y1 X2 Y2 ABSORPTION"
+  bad_absorption  | "an absorption is from 0 to 1, with at most 2 decimal places"
+  crooked_wall    | "a wall must be horizontal or vertical, with two different ends"
+  bad_place       | "expected a one-word name, and then X Y"
+  bad_coordinate  | "a coordinate is a whole number from -1000000 to 1000000"
+  bad_name        | "a name can't have control characters"
+  name_taken      | "that name is already in use"
+  on_wall         | "this point is on a wall, so it's on neither side of it"
+  no_source       | "the scene has no source"
+  no_listener     | "the scene has no listener"
+}
+
+pub data Invalid { problem: Problem, line_number: Int? }
+
+pub fn Invalid.message(self) -> Text {
+  if @line_number is some(number) { "line {number}: {@problem.message}" } else { @problem.message }
+}
+
+// The lines that have been read so far.
+data Draft {
+  step: Meters? = none,
+  walls: List<Wall> = [],
+  sources: Map<Text, Place> = Map(),
+  listeners: Map<Text, Place> = Map(),
+}
+
+pub fn parse(input: [u8]) -> Scene {
+  var draft = Draft {}, line_number = 0
+  for line in (input.strip_prefix("\u{feff}") else input).split('\n') {
+    line_number += 1
+    draft.add_line(line, line_number) catch problem { fail Invalid { problem, line_number } }
+  }
+
+  if draft.sources.is_empty() { fail Invalid { problem: :no_source, line_number: none } }
+  if draft.listeners.is_empty() { fail Invalid { problem: :no_listener, line_number: none } }
+  sources = draft.sources.values()
+  listeners = draft.listeners.values()
+  for place in sources + listeners {
+    if draft.walls.any(wall => wall.touches(place.point)) {
+      fail Invalid { problem: :on_wall, line_number: place.line_number }
+    }
+  }
+
+  Scene { step: draft.step else 1, walls: draft.walls, sources, listeners }
+}
+
+fn Draft.add_line(edit self, line: [u8], line_number: Int) {
+  (before_comment, _) = line.cut('#')
+  text = before_comment.utf8() else fail Problem.not_utf8
+  words = text.words().list()
+  keyword = words.first() else return
+  match keyword {
+    "step" => {
+      if @step is not none { fail Problem.second_step }
+      [_, word] = words else fail Problem.bad_step
+      meters = Thousandths.read(word) else fail Problem.bad_step
+      @step = Meters.of(meters) else fail Problem.bad_step
+    }
+    "wall" => @walls.push(parse_wall(words[1..]))
+    "source" => add_place(edit @sources, words[1..], line_number)
+    "listener" => add_place(edit @listeners, words[1..], line_number)
+    else => fail Problem.unknown_word
+  }
+}
+
+fn parse_wall(words: [Str]) -> Wall {
+  [x1, y1, x2, y2, word] = words else fail Problem.bad_wall
+  a = parse_point(x1, y1)
+  b = parse_point(x2, y2)
+  share = Hundredths.read(word) else fail Problem.bad_absorption
+  absorption = Absorption.of(share) else fail Problem.bad_absorption
+  Wall.between(a, b, absorption) else fail Problem.crooked_wall
+}
+
+fn add_place(edit places: Map<Text, Place>, words: [Str], line_number: Int) {
+  [name, x, y] = words else fail Problem.bad_place
+  if name.chars.any(letter => letter.is_unsafe_to_print()) { fail Problem.bad_name }
+  if places.has(name) { fail Problem.name_taken }
+  places[name] = Place { name, point: parse_point(x, y), line_number }
+}
+
+fn parse_point(x: Str, y: Str) -> Point { Point { x: parse_coordinate(x), y: parse_coordinate(y) } }
+
+fn parse_coordinate(word: Str) -> Int {
+  number = word.to_int() else fail Problem.bad_coordinate
+  if number < -max_coordinate or number > max_coordinate { fail Problem.bad_coordinate }
+  number
+}

@@ -1,0 +1,57 @@
+import ./samples { at, wall }
+
+const hall = """
+  # A comment
+  step 0.5
+  wall 6 0 -2 0 0.25  # Another
+
+  source bell 1 1
+  listener bell 1 1
+  listener tür -1000000 1000000
+  """
+
+test "a scene is read, however its lines end" {
+  scene = parse(each(hall, "\u{feff}" + hall.replace("\n", "\r\n") + "\r\n"))
+  expect scene.step == 0.5
+  expect scene.walls == [wall(-2, 0, 6, 0, 0.25)]
+  expect scene.sources == [Place { name: "bell", point: at(1, 1), line_number: 5 }]
+  expect scene.listeners.map(place => place.point) == [at(1, 1), at(-1_000_000, 1_000_000)]
+}
+
+test "a step is a meter unless the scene says otherwise" {
+  expect parse("source a 0 0\nlistener b 1 1").step == 1
+}
+
+fn problem_with(line: [u8]) -> Problem? {
+  _ = parse(concat(["source a 1 1\n", line, "\nlistener b 2 2\nwall 0 0 9 0 0"])) catch e {
+    expect e.line_number == 2
+    return e.problem
+  }
+
+  none
+}
+
+test "a mistake is refused with its line" {
+  expect problem_with([0xff]) == :not_utf8
+  expect problem_with("door 1 2") == :unknown_word
+  expect problem_with(each("step", "step 0", "step 101", "step 0.0015", "step 1 m")) == :bad_step
+  expect problem_with("wall 0 0 1 0") == :bad_wall
+  expect problem_with("wall 0 0 1 0 " + each("1.01", "-0.1", "0.125", "soft")) == :bad_absorption
+  expect problem_with(each("wall 0 0 1 1 0", "wall 3 3 3 3 0")) == :crooked_wall
+  expect problem_with("source big bell 1 1") == :bad_place
+  expect problem_with("source c 1 " + each("1.5", "1000001", "-1000001", "x")) == :bad_coordinate
+  expect problem_with("source c\u{1b}[2J 1 1") == :bad_name
+  expect problem_with("source a 3 3") == :name_taken
+  expect problem_with(each("source c 4 0", "listener c 9 0")) == :on_wall
+}
+
+expect parse("step 1\nstep 1") fails Invalid { problem: :second_step, line_number: 2 }
+expect parse("") fails Invalid { problem: :no_source, line_number: none }
+expect parse("source a 0 0") fails Invalid { problem: :no_listener, line_number: none }
+
+test "a damaged scene is read or refused, and never crashes" (position: u16, new_byte: u8?) {
+  var input = copy hall.bytes
+  index = Int(position) % input.size
+  if new_byte is some(byte) { input[index] = byte } else { input.truncate(index) }
+  _ = parse(input) catch _ { return }
+}
