@@ -1,0 +1,24 @@
+// Writes the tables for people. It has no borders or colors, so that a screen reader can read it.
+import io
+import unicode
+import ./scene { Scene }
+import ./tables { Table }
+
+pub fn write(scene: Scene, tables: [Table], add: fn([u8]) fails io.Error) {
+  for i, listener in scene.listeners {
+    if i > 0 { add("\n") }
+    count = tables[i].rows.size.with_noun("path", "paths")
+    add("listener {listener.name} at ({listener.point.x}, {listener.point.y}): {count}\n")
+    if not tables[i].rows.is_empty() { add(columns(scene, tables[i])) }
+  }
+}
+
+fn columns(scene: Scene, table: Table) -> Text {
+  var lines: List<List<Text>> = [["source", "delay", "direction", "energy"]]
+  for row in table.rows {
+    direction = if row.direction is some(degrees) { "{degrees}" } else { "here" }
+    lines.push([scene.sources[row.source].name, "{row.delay}", direction, "{row.energy}"])
+  }
+
+  unicode.format_table(lines, [:left, :right, :right, :right])
+}
