@@ -30,6 +30,8 @@ test "prints a table for each listener, from a file or standard input" with scen
     bell     3840        180  0.750000
 
     listener cave at (0, -4): 0 paths
+
+    no identical tables
     """
   with_tool(() => {
     expect run_command("cliff") == prints(expected)
@@ -42,6 +44,14 @@ test "the options set the bounces, the sample rate and the speed of sound" with 
     expect run_command("cliff --bounces 0").stdout.starts_with("listener path at (6, 4): 1 path\n")
     expect run_command("cliff --rate 44100").stdout.contains("bell     4410        217")
     expect run_command("cliff --speed 171.5").stdout.contains("bell     9600        217")
+  })
+}
+
+test "listeners with identical tables are flagged" with scenarios {
+  input = cliff + "\nlistener mine 1 -4\nlistener bench 6 4"
+  with_tool(() => {
+    expect run_command("", input: input).stdout
+      .ends_with("\n\nidentical tables: path bench\nidentical tables (all silent): cave mine\n")
   })
 }
 

@@ -23,3 +23,35 @@ pub fn build(scene: Scene, timing: Timing, max_bounces: Bounces) -> List<Table> 
 
   tables
 }
+
+// Returns each set of two or more tables that have the same rows, as positions in `tables`.
+pub fn identical_groups(tables: [Table]) -> List<List<Int>> {
+  claim every group in result {
+    group.size > 1 and group[0] != group[1] and every i in group {
+      0 <= i < tables.size and tables[i].rows == tables[group[0]].rows
+    }
+  }
+
+  claim every i in 0..tables.size {
+    every j in 0..i {
+      if tables[i].rows == tables[j].rows {
+        any group in result { group.has(i) and group.has(j) }
+      }
+    }
+  }
+
+  var groups = Map<List<Row>, List<Int>>()
+  for at, table in tables {
+    invariant every rows, group in groups {
+      group.size > 0
+        and (group.size == 1 or group[0] != group[1])
+        and (every i in group { 0 <= i < at and tables[i].rows == rows })
+    }
+
+    invariant every i in 0..at { groups.get(tables[i].rows) is some(group) and group.has(i) }
+
+    groups.get_or_insert(table.rows, []).push(at)
+  }
+
+  groups.values().filter(group => group.size > 1)
+}

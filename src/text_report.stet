@@ -2,7 +2,7 @@
 import io
 import unicode
 import ./scene { Scene }
-import ./tables { Table }
+import ./tables { Table, identical_groups }
 
 pub fn write(scene: Scene, tables: [Table], add: fn([u8]) fails io.Error) {
   for i, listener in scene.listeners {
@@ -10,6 +10,14 @@ pub fn write(scene: Scene, tables: [Table], add: fn([u8]) fails io.Error) {
     count = tables[i].rows.size.with_noun("path", "paths")
     add("listener {listener.name} at ({listener.point.x}, {listener.point.y}): {count}\n")
     if not tables[i].rows.is_empty() { add(columns(scene, tables[i])) }
+  }
+
+  groups = identical_groups(tables)
+  add(if groups.is_empty() { "\nno identical tables\n" } else { "\n" })
+  for group in groups {
+    names = group.map(i => scene.listeners[i].name).join(" ")
+    note = if tables[group[0]].rows.is_empty() { " (all silent)" } else { "" }
+    add("identical tables{note}: {names}\n")
   }
 }
 

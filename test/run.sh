@@ -24,6 +24,8 @@ listener path at (6, 4): 2 paths
 source  delay  direction    energy
 bell      840        270  1.000000
 bell     1399        217  0.750000
+
+no identical tables
 END
 expect_exit 0 "$PROGRAM" in
 diff expected out

@@ -1,0 +1,33 @@
+const timing = Timing { step: 1, speed: 343, rate: 48_000 }
+
+fn rows_in(text: Str) -> List<Row> { build(scene.parse(text), timing, 3)[0].rows }
+fn groups_in(text: Str) -> List<List<Int>> { identical_groups(build(scene.parse(text), timing, 3)) }
+
+// Screens hide the bell from both listeners. Each hears it off one panel, from the southwest.
+fn panels(second_absorption: Str) -> Text {
+  """
+    source bell 0 0
+    wall 4 -1 4 1 1
+    wall 3 -4 5 -4 0.5
+    listener east 8 0
+    wall -1 4 1 4 1
+    wall -4 3 -4 5 {second_absorption}
+    listener north 0 8
+    """
+}
+
+test "two different points can have the same echoes" {
+  expect rows_in(panels("0.5")) == [Row { source: 0, delay: 1583, direction: 225, energy: 0.5 }]
+  expect groups_in(panels("0.5")) == [[0, 1]]
+  expect groups_in(panels("0.51")).is_empty()
+}
+
+test "points that mirror each other are told apart by direction" {
+  expect groups_in("wall -9 0 9 0 0\nsource bell 0 4\nlistener west -3 4\nlistener east 3 4")
+    .is_empty()
+}
+
+test "the same echo from another source is a different sound" {
+  text = "wall 5 -9 5 9 1\nsource a 0 0\nlistener b 1 0\nsource c 8 0\nlistener d 9 0"
+  expect groups_in(text).is_empty()
+}
