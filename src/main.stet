@@ -3,6 +3,7 @@ import cli
 import io
 import system
 import ./acoustics { Bounces, MetersPerSecond, SamplesPerSecond, Timing }
+import ./json_report
 import ./scene
 import ./tables
 import ./text_report
@@ -19,6 +20,7 @@ data Options {
   bounces: Bounces = 3,             // the most walls that an echo bounces off
   rate: SamplesPerSecond = 48_000,  // audio samples per second
   speed: MetersPerSecond = 343,     // the speed of sound, in meters per second
+  json: Bool,                       // print JSON, for a game to load
 }
 
 Options is cli.Cli {
@@ -39,7 +41,13 @@ fn main() -> u8 {
 
   timing = Timing { step: plan.step, speed: options.speed, rate: options.rate }
   found = tables.build(plan, timing, options.bounces)
-  io.with_stdout(add => text_report.write(plan, found, add)) catch e {
+  io.with_stdout(add => {
+    if options.json {
+      json_report.write(plan, timing, options.bounces, found, add)
+    } else {
+      text_report.write(plan, found, add)
+    }
+  }) catch e {
     return report_error(3, "the output is incomplete: {e}")
   }
 

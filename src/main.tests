@@ -55,6 +55,26 @@ test "listeners with identical tables are flagged" with scenarios {
   })
 }
 
+test "prints the same as JSON" with scenarios {
+  expected = [
+    `{"settings":{"step":3.430,"speed":343.000,"rate":48000,"bounces":3},`,
+    `"listeners":[`,
+    `{"name":"path","x":6,"y":4,"echoes":[`
+      + `{"source":"bell","delay":2880,"direction":270,"energy":1.000000},`
+      + `{"source":"bell","delay":4800,"direction":217,"energy":0.750000}]},`,
+    `{"name":"tower","x":0,"y":4,"echoes":[`
+      + `{"source":"bell","delay":0,"direction":null,"energy":1.000000},`
+      + `{"source":"bell","delay":3840,"direction":180,"energy":0.750000}]},`,
+    `{"name":"cave","x":0,"y":-4,"echoes":[]},`,
+    `{"name":"a\"b","x":1,"y":-4,"echoes":[]}`,
+    `],`,
+    `"identical":[["cave","a\"b"]]}`,
+  ].join("\n")
+  with_tool(() => {
+    expect run_command("--json", input: cliff + "\nlistener a\"b 1 -4") == prints(expected)
+  })
+}
+
 test "a mistake in the scene exits with 1, and any other with 2" with scenarios {
   with_tool(() => {
     expect run_command("", input: "\ndoor 1 2") == CommandResult {

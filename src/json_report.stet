@@ -1,0 +1,43 @@
+// Writes the tables as one JSON object, for a game to load. Each listener is on a line of its own.
+import io
+import json { Json }
+import ./acoustics { Bounces, Degrees, Energy, Meters, MetersPerSecond, SamplesPerSecond, Timing }
+import ./scene { Scene }
+import ./tables { Table, identical_groups }
+
+data Settings is Json {
+  step: Meters,
+  speed: MetersPerSecond,
+  rate: SamplesPerSecond,
+  bounces: Bounces,
+}
+
+data Listener is Json { name: Text, x: Int, y: Int, echoes: List<Echo> }
+data Echo { source: Text, delay: Int, direction: Degrees?, energy: Energy }
+
+Echo is Json { writes_null = true }
+
+pub fn write(
+  scene: Scene,
+  timing: Timing,
+  bounces: Bounces,
+  tables: [Table],
+  add: fn([u8]) fails io.Error,
+) {
+  settings = Settings { step: timing.step, speed: timing.speed, rate: timing.rate, bounces }
+  add("\{\"settings\":{json.encode(settings)},\n\"listeners\":[")
+  for i, place in scene.listeners {
+    echoes = tables[i].rows.map(row => Echo {
+      source: scene.sources[row.source].name,
+      delay: row.delay,
+      direction: row.direction,
+      energy: row.energy,
+    })
+
+    add(if i == 0 { "\n" } else { ",\n" })
+    add(json.encode(Listener { name: place.name, x: place.point.x, y: place.point.y, echoes }))
+  }
+
+  names = identical_groups(tables).map(group => group.map(i => copy scene.listeners[i].name))
+  add("\n],\n\"identical\":{json.encode(names)}}\n")
+}
