@@ -2,6 +2,7 @@
 import io
 import json { Json }
 import ./acoustics { Bounces, Degrees, Energy, Meters, MetersPerSecond, SamplesPerSecond, Timing }
+import ./bounces { Position }
 import ./scene { Scene }
 import ./tables { Table, identical_groups }
 
@@ -13,9 +14,14 @@ data Settings is Json {
 }
 
 data Listener is Json { name: Text, x: Int, y: Int, echoes: List<Echo> }
-data Echo { source: Text, delay: Int, direction: Degrees?, energy: Energy }
 
-Echo is Json { writes_null = true }
+data Echo is Json {
+  source: Text,
+  delay: Int,
+  direction: Degrees? = 0,  // Having a default makes a none appear as null, and not be left out.
+  energy: Energy,
+  via: List<(Position, Position)>?,
+}
 
 pub fn write(
   scene: Scene,
@@ -27,12 +33,16 @@ pub fn write(
   settings = Settings { step: timing.step, speed: timing.speed, rate: timing.rate, bounces }
   add("\{\"settings\":{json.encode(settings)},\n\"listeners\":[")
   for i, place in scene.listeners {
-    echoes = tables[i].rows.map(row => Echo {
-      source: scene.sources[row.source].name,
-      delay: row.delay,
-      direction: row.direction,
-      energy: row.energy,
-    })
+    var echoes = List<Echo>()
+    for at, row in tables[i].rows {
+      echoes.push(Echo {
+        source: scene.sources[row.source].name,
+        delay: row.delay,
+        direction: row.direction,
+        energy: row.energy,
+        via: tables[i].paths.map(paths => paths[at].map(bounce => (bounce.x, bounce.y))),
+      })
+    }
 
     add(if i == 0 { "\n" } else { ",\n" })
     add(json.encode(Listener { name: place.name, x: place.point.x, y: place.point.y, echoes }))

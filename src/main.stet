@@ -20,6 +20,7 @@ data Options {
   bounces: Bounces = 3,             // the most walls that an echo bounces off
   rate: SamplesPerSecond = 48_000,  // audio samples per second
   speed: MetersPerSecond = 343,     // the speed of sound, in meters per second
+  paths: Bool,                      // also list where each echo bounces
   json: Bool,                       // print JSON, for a game to load
 }
 
@@ -40,7 +41,7 @@ fn main() -> u8 {
   plan = scene.parse(input) catch e { return report_error(1, e.message()) }
 
   timing = Timing { step: plan.step, speed: options.speed, rate: options.rate }
-  found = tables.build(plan, timing, options.bounces)
+  found = tables.build(plan, timing, options.bounces, options.paths)
   io.with_stdout(add => {
     if options.json {
       json_report.write(plan, timing, options.bounces, found, add)

@@ -75,6 +75,25 @@ test "prints the same as JSON" with scenarios {
   })
 }
 
+test "--paths lists the bounces in the order that the sound makes them" with scenarios {
+  input = "wall 0 0 9 0 0.5\nwall 0 0 0 9 0.2\nsource bell 1 3\nlistener door 5 1"
+  expected = """
+    listener door at (5, 1): 4 paths
+    source  delay  direction    energy  via
+    bell      626        297  1.000000  direct
+    bell      792        225  0.500000  (4, 0)
+    bell      885        288  0.800000  (0, 2.667)
+    bell     1009        236  0.400000  (0, 2.333) (3.5, 0)
+
+    no identical tables
+    """
+  with_tool(() => {
+    expect run_command("--paths", input: input) == prints(expected)
+    expect run_command("--paths --json", input: input).stdout
+      .contains(`"energy":0.400000,"via":[[0.000,2.333],[3.500,0.000]]}`)
+  })
+}
+
 test "a mistake in the scene exits with 1, and any other with 2" with scenarios {
   with_tool(() => {
     expect run_command("", input: "\ndoor 1 2") == CommandResult {

@@ -1,6 +1,7 @@
 // Writes the tables for people. It has no borders or colors, so that a screen reader can read it.
 import io
 import unicode
+import ./bounces { Bounce }
 import ./scene { Scene }
 import ./tables { Table, identical_groups }
 
@@ -28,5 +29,17 @@ fn columns(scene: Scene, table: Table) -> Text {
     lines.push([scene.sources[row.source].name, "{row.delay}", direction, "{row.energy}"])
   }
 
+  if table.paths is some(paths) {
+    lines[0].push("via")
+    for i, path in paths { lines[i + 1].push(describe(path)) }
+  }
+
   unicode.format_table(lines, [:left, :right, :right, :right])
+}
+
+fn describe(path: [Bounce]) -> Text {
+  if path.is_empty() { return "direct" }
+  path
+    .map(at => "({at.x.text().without_trailing_zeros()}, {at.y.text().without_trailing_zeros()})")
+    .join(" ")
 }
