@@ -123,3 +123,22 @@ test "swapping source and listener keeps every delay and energy" (seed: u64, max
     }
   }
 }
+
+test "a room as large as the grid has every echo" {
+  edge = 1_000_000
+  walls = [
+    wall(-edge, -edge, edge, -edge),
+    wall(edge, -edge, edge, edge),
+    wall(edge, edge, -edge, edge),
+    wall(-edge, edge, -edge, -edge),
+  ]
+  slowest = Timing { step: 100, speed: 1, rate: 768_000 }
+  listener = each(at(edge - 1, edge - 1), at(1 - edge, 1 - edge), at(edge - 2, 1 - edge), at(7, 0))
+  expect Sound(walls, at(1 - edge, 1 - edge), slowest, 8).heard_at(listener).size == 145
+}
+
+test "a path that clears the end of a wall by a millionth of a step is heard" {
+  screen = [wall(0, 0, 0, -9)]
+  expect heard(screen, at(-999_999, -1), at(999_998, 1), 0).size == 1
+  expect heard(screen, at(-999_999, -1), at(999_999, 1), 0).is_empty()
+}
