@@ -17,3 +17,19 @@
 4. No echo is missing, and none is listed twice.
 5. A delay is the path's true travel time, rounded to the nearest sample.
 6. Listening points are flagged exactly when their tables are identical.
+
+## Other rules
+- Walls have no thickness, and reflect on both sides. Sound doesn't go through or bend around them.
+- Walls may cross, overlap and meet end to end. Where a bounce is on several that lie along one
+  line, the most absorbent counts. In an inside corner, only the walls of that corner count.
+- A path that would run along a wall's own line, and into it, is dropped.
+- A wall with an absorption of 1 still blocks sound, and an echo off it isn't listed. Any other
+  energy is rounded up to a millionth, so it's never 0.
+- Half a sample rounds up. Echoes that arrive in the same sample stay separate rows.
+- A table's rows are in order of source, as the scene lists them, then delay, direction and energy.
+- Listening points that hear nothing have identical tables, and are flagged. `--paths` doesn't
+  change which are flagged.
+- A source or a listener on a wall is refused, as is a scene with no source or no listener.
+- A name is one word. No two sources share one, nor two listeners, but a source and a listener may.
+- The limits on coordinates, the step, the rate (768,000) and the speed (1 to 10,000) are there to
+  keep the arithmetic exact. A number with too many decimal places is refused, and not rounded.
