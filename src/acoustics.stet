@@ -18,6 +18,7 @@ fn wide_square_root(square: i128) -> Int {
 
   var low = 0, high = 1 << 62
   while high - low > 1 {
+    // The root is always at least `low`, and below `high`.
     invariant 0 <= low < high <= 1 << 62 and low * low <= square < high * high
 
     middle = low + (high - low) / 2

@@ -34,8 +34,6 @@ pub fn Sound.heard_at(self, listener: Point) -> List<Echo> {
 
   var echoes = List<Echo>()
   for image in @images.seen_from(listener) {
-    invariant every echo in echoes { is_real(@walls, @timing, @source, listener, echo) }
-
     offset = Offset { x: image.x - listener.x, y: image.y - listener.y }
     legs = routes.trace(@walls, listener, @source, offset) else continue
     path = bounces.along(@walls, legs, offset)

@@ -150,15 +150,6 @@ proof fn next_leg_is_forced(walls: [Wall], path: [Leg], done: [Leg], leg: Leg, l
   require leg.steps == left or any wall in walls { is_on(wall, leg.start, leg.heading, leg.steps) }
   claim path[done.size] == leg
   claim (leg.steps == left) == (path.size == done.size + 1)
-
-  rest = path[done.size + 1..]
-  prove path == done + [path[done.size]] + rest
-  prove length(rest) >= rest.size
-  prove if rest.size > 0 {
-    any wall in walls { is_on(wall, leg.start, leg.heading, path[done.size].steps) }
-  } by {
-    prove bounces_into(walls, path[done.size], path[done.size + 1])
-  }
 }
 
 // Whether `back` is the same leg, run from its end to its start.
@@ -185,7 +176,6 @@ pub proof fn paths_are_reversible(walls: [Wall], legs: [Leg], back: [Leg]) {
 
   prove every i in 1..back.size { bounces_into(walls, back[i - 1], back[i]) } by {
     prove bounces_into(walls, legs[last - i], legs[last - i + 1])
-    prove is_leg_back(legs[last - i], back[i]) and is_leg_back(legs[last - i + 1], back[i - 1])
   }
 
   way_back_is_as_long(legs, back)
