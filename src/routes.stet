@@ -19,7 +19,12 @@ pub fn Stretch.of(offset: Offset) -> Stretch {
   Stretch { x: max(offset.y.abs(), 1), y: max(offset.x.abs(), 1) }
 }
 
-pub fn Stretch.point(self, point: Point) -> Point { Point { x: point.x * @x, y: point.y * @y } }
+pub fn Stretch.point(self, point: Point) -> Point {
+  // `is_route` calls this too, so it has to stretch a point just as `walls` stretches a wall.
+  claim result.x == point.x * @x and result.y == point.y * @y
+
+  Point { x: point.x * @x, y: point.y * @y }
+}
 
 pub fn Stretch.walls(self, walls: [Wall]) -> List<Wall> {
   claim result.size == walls.size
