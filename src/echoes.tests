@@ -89,23 +89,41 @@ fn random_plan(seed: u64) -> Plan {
   Plan { walls, points: points.filter(point => not walls.any(wall => wall.touches(point))) }
 }
 
+fn Plan.moved(self, x: Int, y: Int) -> Plan {
+  Plan {
+    walls: @walls.map(
+      was => wall(was.west + x, was.south + y, was.east + x, was.north + y, was.absorption)
+    ),
+    points: @points.map(point => at(point.x + x, point.y + y)),
+  }
+}
+
 fn expect_same_as_model(walls: [Wall], source: Point, listener: Point, max_bounces: Bounces) {
   found =
     heard(walls, source, listener, max_bounces).sorted_by(echo => (echo.offset.x, echo.offset.y))
   expected = model.heard(walls, source, listener, max_bounces).sorted_by(echo => (echo.dx, echo.dy))
   expect found.map(echo => (Int(echo.offset.x), Int(echo.offset.y), echo.bounces.size))
-    == expected.map(echo => (echo.dx, echo.dy, echo.bounces))
+    == expected.map(echo => (echo.dx, echo.dy, echo.bounces.size))
   for i, echo in found {
     expect (F64(echo.delay) - expected[i].distance * 1000).abs() <= 0.5
+    expect (echo.direction else -1)
+      == if expected[i].distance == 0 { -1 } else { expected[i].direction }
 
     // An energy is rounded up to a millionth, and the model's has a float's error.
     expect -0.001 < F64(echo.energy.units) - expected[i].energy * 1_000_000 < 1
+
+    // A place is rounded to a thousandth, and the model's has a float's error.
+    for j, bounce in echo.bounces {
+      (x, y) = expected[i].bounces[j]
+      expect (F64(bounce.x.units) - x * 1000).abs() < 0.501
+      expect (F64(bounce.y.units) - y * 1000).abs() < 0.501
+    }
   }
 }
 
 test "the echoes are those that a plain model finds" {
   for seed in 0..400 {
-    plan = random_plan(u64(seed))
+    plan = random_plan(u64(seed)).moved(-(seed % 7), -(seed % 11))  // Most straddle an axis.
     for source in plan.points.first_items(2) {
       for listener in plan.points { expect_same_as_model(plan.walls, source, listener, seed % 6) }
     }

@@ -4,10 +4,18 @@
 // image, a hair to the left and to the right of the path. So it has no rules about corners.
 import ./grid { Point, Wall }
 
-pub data Heard { dx: Int, dy: Int, distance: F64, bounces: Int, energy: F64 }
+pub data Heard {
+  dx: Int,
+  dy: Int,
+  distance: F64,
+  direction: Int,
+  bounces: List<(F64, F64)>,
+  energy: F64,
+}
 
+data Spot { x: F64, y: F64, is_vertical: Bool }
 data Hit { line: Int, kept: F64 }
-data Shot { x: F64, y: F64, vertical: List<Hit>, horizontal: List<Hit> }
+data Shot { x: F64, y: F64, vertical: List<Hit>, horizontal: List<Hit>, spots: List<Spot> }
 
 const hair = 0.000001
 
@@ -50,6 +58,7 @@ fn shoot(walls: [Wall], from: Point, toward_x: Int, toward_y: Int, side: F64) ->
     y: F64(from.y) + side * dx,
     vertical: [],
     horizontal: [],
+    spots: [],
   }
 
   loop {
@@ -61,6 +70,7 @@ fn shoot(walls: [Wall], from: Point, toward_x: Int, toward_y: Int, side: F64) ->
 
     left -= time
     wall = hit.max_by(each_wall => each_wall.absorption) else panic("something was hit")
+    shot.spots.push(Spot { x: shot.x, y: shot.y, is_vertical: wall.west == wall.east })
     kept = 1 - F64(wall.absorption.units) / 100
     if wall.west == wall.east {
       shot.vertical.push(Hit { line: wall.west, kept })
@@ -90,6 +100,20 @@ fn runs_along_a_wall(walls: [Wall], from: Point, to: Point, dx: Int, dy: Int, sh
   })
 }
 
+// Turns clockwise from north a degree at a time, to see which way faces the sound best.
+fn best_facing(dx: Int, dy: Int) -> Int {
+  angles = List.filled_by(360, degrees => F64(degrees).to_radians())
+  angles.find_max_by(angle => F64(dx) * angle.sin() + F64(dy) * angle.cos())
+    else panic("there are angles")
+}
+
+// Where the path bounces, given where the rays beside it do. If they hit walls at right angles,
+// it's where those meet.
+fn between(a: Spot, b: Spot) -> (F64, F64) {
+  if a.is_vertical == b.is_vertical { return ((a.x + b.x) / 2, (a.y + b.y) / 2) }
+  if a.is_vertical { (a.x, b.y) } else { (b.x, a.y) }
+}
+
 pub fn heard(walls: [Wall], source: Point, listener: Point, max_bounces: Int) -> List<Heard> {
   var found = List<Heard>()
   for image in all_images(walls, source, max_bounces) {
@@ -108,7 +132,9 @@ pub fn heard(walls: [Wall], source: Point, listener: Point, max_bounces: Int) ->
     for i, hit in left_hits { energy *= min(hit.kept, right_hits[i].kept) }
     if left_hits.size <= max_bounces and energy > 0 {
       distance = F64(dx * dx + dy * dy).sqrt()
-      found.push(Heard { dx, dy, distance, bounces: left_hits.size, energy })
+      direction = best_facing(dx, dy)
+      spots = List.filled_by(left.spots.size, i => between(left.spots[i], right.spots[i]))
+      found.push(Heard { dx, dy, distance, direction, bounces: spots.reversed(), energy })
     }
   }
 
