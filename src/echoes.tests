@@ -51,6 +51,20 @@ test "a wall that absorbs everything blocks sound, and makes no echo" {
   expect heard([wall(-9, 0, 9, 0, 1)], at(0, 4), at(6, -4), 3).is_empty()
 }
 
+test "echoes that arrive in the same sample are in order of direction" {
+  expect heard(room(6, 6), at(3, 3), at(3, 3), 1).map(echo => (echo.delay, echo.direction else -1))
+    == [(0, -1), (6000, 0), (6000, 90), (6000, 180), (6000, 270)]
+}
+
+// At the far end of a corridor, the echoes off its sides are a sliver longer than the direct sound.
+test "echoes with the same delay and direction are in order of energy" {
+  corridor = [wall(-1, 0, -1, 9000, 0.1), wall(1, 0, 1, 9000, 0.5)]
+  (source, listener) = each((at(0, 0), at(0, 9000)), (at(0, 9000), at(0, 0)))
+  echoes = heard(corridor, source, listener, 1)
+  expect echoes.all(echo => echo.delay == 9_000_000 and echo.direction == echoes[0].direction)
+  expect echoes.map(echo => echo.energy) == [0.5, 0.9, 1]
+}
+
 type Inside = Int where 1 <= it <= 5
 
 // An empty room's images fill the plane, one to each copy of the room, and all are heard. In a

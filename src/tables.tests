@@ -31,3 +31,20 @@ test "the same echo from another source is a different sound" {
   text = "wall 5 -9 5 9 1\nsource a 0 0\nlistener b 1 0\nsource c 8 0\nlistener d 9 0"
   expect groups_in(text).is_empty()
 }
+
+// With a sample every 10 km, all three paths along this corridor have one delay and one direction.
+// The first listener hears the soft wall on the west, and the second hears the one on the east.
+test "tables are identical whatever order their echoes were found in" {
+  text = """
+    source bell 0 0
+    wall -1 0 -1 750 0.5
+    wall 1 0 1 750 0.1
+    listener near 0 1000
+    wall -1 750 -1 2000 0.1
+    wall 1 750 1 2000 0.5
+    listener far 0 2000
+    """
+  found = build(scene.parse(text), Timing { step: 1, speed: 10_000, rate: 1 }, 1, each(false, true))
+  expect found[0].rows.size == 3
+  expect identical_groups(found) == [[0, 1]]
+}
