@@ -94,6 +94,62 @@ test "--paths lists the bounces in the order that the sound makes them" with sce
   })
 }
 
+// The drum is listed first, though it's neither first by name nor the nearer to the east listener.
+const two_sources = """
+  wall -9 -2 9 -2 0.25
+  source drum -6 -1
+  source bell 1 2
+  listener west -4 0
+  listener east 4 0
+  """
+
+test "with several sources, each row has its own source and its own bounces" with scenarios {
+  expected = """
+    listener west at (-4, 0): 4 paths
+    source  delay  direction    energy  via
+    drum      313        243  1.000000  direct
+    drum      505        214  0.750000  (-5.333, -2)
+    bell      754         68  1.000000  direct
+    bell     1093        140  0.750000  (-2.333, -2)
+
+    listener east at (4, 0): 4 paths
+    source  delay  direction    energy  via
+    drum     1406        264  1.000000  direct
+    drum     1461        253  0.750000  (-2.667, -2)
+    bell      505        304  1.000000  direct
+    bell      939        207  0.750000  (3, -2)
+
+    no identical tables
+    """
+  with_tool(() => {
+    expect run_command("--paths", input: two_sources) == prints(expected)
+  })
+}
+
+test "with several sources, so does each row of the JSON" with scenarios {
+  expected = [
+    `{"settings":{"step":1.000,"speed":343.000,"rate":48000,"bounces":1},`,
+    `"listeners":[`,
+    `{"name":"west","x":-4,"y":0,"echoes":[`
+      + `{"source":"drum","delay":313,"direction":243,"energy":1.000000,"via":[]},`
+      + `{"source":"drum","delay":505,"direction":214,"energy":0.750000,"via":[[-5.333,-2.000]]},`
+      + `{"source":"bell","delay":754,"direction":68,"energy":1.000000,"via":[]},`
+      + `{"source":"bell","delay":1093,"direction":140,"energy":0.750000,"via":[[-2.333,-2.000]]}`
+      + `]},`,
+    `{"name":"east","x":4,"y":0,"echoes":[`
+      + `{"source":"drum","delay":1406,"direction":264,"energy":1.000000,"via":[]},`
+      + `{"source":"drum","delay":1461,"direction":253,"energy":0.750000,"via":[[-2.667,-2.000]]},`
+      + `{"source":"bell","delay":505,"direction":304,"energy":1.000000,"via":[]},`
+      + `{"source":"bell","delay":939,"direction":207,"energy":0.750000,"via":[[3.000,-2.000]]}`
+      + `]}`,
+    `],`,
+    `"identical":[]}`,
+  ].join("\n")
+  with_tool(() => {
+    expect run_command("--paths --json -b 1", input: two_sources) == prints(expected)
+  })
+}
+
 test "a mistake in the scene exits with 1, and any other with 2" with scenarios {
   with_tool(() => {
     expect run_command("", input: "\ndoor 1 2") == CommandResult {
