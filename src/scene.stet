@@ -13,6 +13,15 @@ pub type Scene {
   pub readonly sources: List<Place>,
   pub readonly listeners: List<Place>,
 }
+  // No source or listener is on any wall.
+  claim every place in @sources { is_off_walls(@walls, place.point) }
+  claim every place in @listeners { is_off_walls(@walls, place.point) }
+
+spec fn is_off_walls(walls: [Wall], point: Point) -> Bool {
+  every wall in walls {
+    point.x < wall.west or point.x > wall.east or point.y < wall.south or point.y > wall.north
+  }
+}
 
 pub table Problem | message: Str {
   not_utf8        | "this isn't UTF-8 text"

@@ -45,6 +45,18 @@ test "a mistake is refused with its line" {
   expect problem_with(each("source c 4 0", "listener c 9 0")) == :on_wall
 }
 
+test "a point is refused on any of the walls, and accepted beside them" {
+  start = "wall 0 0 4 0 0\nwall 4 0 4 4 0\nsource a 1 1\nlistener b 1 1"
+  x = each(-1..=5)
+  y = each(-1..=5)
+  text = "{start}\n{each("source", "listener")} c {x} {y}\nwall 4 4 0 4 0"
+  if (0 <= x <= 4 and (y == 0 or y == 4)) or (x == 4 and 0 <= y <= 4) {
+    expect parse(text) fails Invalid { problem: :on_wall, line_number: 5 }
+  } else {
+    expect parse(text) succeeds
+  }
+}
+
 expect parse("step 1\nstep 1") fails Invalid { problem: :second_step, line_number: 2 }
 expect parse("") fails Invalid { problem: :no_source, line_number: none }
 expect parse("source a 0 0") fails Invalid { problem: :no_listener, line_number: none }
