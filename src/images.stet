@@ -4,10 +4,13 @@
 // unheard. So each image keeps the beam of rays that really leave it, and is only mirrored in the
 // walls which that beam reaches. routes.stet has the last word on each image, so proposing too
 // many only costs time, but one that's left out is an echo lost.
+part proofs/fans
+
 import ./grid { Heading, Point, Wall }
 
 // A beam is measured from its image, with the axes turned so that its rays have x and y >= 0.
-data Frame { image: Point, heading: Heading }
+type Frame { image: Point, heading: Heading }
+  claim @heading.x != 0 and @heading.y != 0
 
 fn Frame.locate(self, x: Int, y: Int) -> Point {
   Point { x: (x - @image.x) * @heading.x, y: (y - @image.y) * @heading.y }
@@ -17,18 +20,49 @@ fn Frame.locate(self, x: Int, y: Int) -> Point {
 // axis.
 type Ray = Point
 
-fn is_before(a: Ray, b: Ray) -> Bool { a.y * b.x < b.y * a.x }
+fn is_before(a: Ray, b: Ray) -> Bool {
+  claim every ray: Ray {
+    if is_ray(a)
+        and is_ray(b)
+        and is_ray(ray)
+        and is_past(a.x, a.y, ray) != is_past(b.x, b.y, ray) {
+      result == is_past(b.x, b.y, ray)
+    }
+  } by {
+    ray_separates_edges(a, b, ray)
+    ray_separates_edges(b, a, ray)
+  }
+
+  a.y * b.x < b.y * a.x
+}
 
 fn earlier(a: Ray, b: Ray) -> Ray {
+  proved require is_ray(a), is_ray(b)
+  claim is_ray(result)
+  claim every ray: Ray {
+    if is_ray(ray) {
+      is_past(result.x, result.y, ray) == (is_past(a.x, a.y, ray) and is_past(b.x, b.y, ray))
+    }
+  }
+
   if is_before(a, b) { a } else { b }
 }
 
 fn later(a: Ray, b: Ray) -> Ray {
+  proved require is_ray(a), is_ray(b)
+  claim is_ray(result)
+  claim every ray: Ray {
+    if is_ray(ray) {
+      is_past(result.x, result.y, ray) == (is_past(a.x, a.y, ray) or is_past(b.x, b.y, ray))
+    }
+  }
+
   if is_before(a, b) { b } else { a }
 }
 
 // The line of a wall, in a frame.
-data Mirror { is_vertical: Bool, distance: Int }
+type Mirror { is_vertical: Bool, distance: Int }
+  claim @distance > 0
 
 fn Mirror.hides(self, point: Point) -> Bool {
   (if @is_vertical { point.x } else { point.y }) > @distance
@@ -48,7 +82,8 @@ fn Frame.mirrored(self, mirror: Mirror) -> Frame {
 }
 
 // The rays from `first` to `last`, and the mirror at which they end, if they do.
-data Wedge { first: Ray, last: Ray, end: Mirror? }
+type Wedge { first: Ray, last: Ray, end: Mirror? }
+  claim is_ray(@first) and is_ray(@last)
 
 // The part of a wedge that's past the mirror at which it last bounced.
 data Beam { frame: Frame, start: Mirror?, wedge: Wedge }
@@ -66,6 +101,13 @@ fn Beam.covers(self, listener: Point) -> Bool {
 
 // The beam's rays that would hit the wall if it were the only one.
 fn Beam.shadow_of(self, wall: Wall) -> Wedge? {
+  claim if result is some(shadow) { line_of(shadow.end) == @view().line(wall) }
+  claim every ray: Ray {
+    if @wedge.holds(ray) {
+      (result is some(shadow) and shadow.holds(ray)) == @view().hits(wall, ray)
+    }
+  }
+
   var nearest = Point { x: 0, y: 0 }
   if @start is some(start) {
     if start.is_vertical { nearest.x = start.distance } else { nearest.y = start.distance }
@@ -87,6 +129,21 @@ fn Beam.shadow_of(self, wall: Wall) -> Wedge? {
 
 // The rays of this wedge that reach the shadow's wall before their own end.
 fn Wedge.cut_short_by(self, shadow: Wedge) -> Wedge? {
+  proved require shadow.end is not none
+  claim if result is some(cut) { cut.end == shadow.end }
+  claim every ray: Ray {
+    (result is some(cut) and cut.holds(ray)) == (@holds(ray) and shadow.stops(ray, line_of(@end)))
+  }
+
+  // The cut's edges are in order, between this wedge's.
+  claim every ray: Ray {
+    if is_ray(ray) and result is some(cut) {
+      (cut.begins_past(ray) or not @begins_past(ray))
+        and (cut.ends_past(ray) or not cut.begins_past(ray))
+        and (@ends_past(ray) or not cut.ends_past(ray))
+    }
+  }
+
   var first = later(@first, shadow.first), last = earlier(@last, shadow.last)
   if @end is some(end) and shadow.end is some(wall) {
     if wall.is_vertical == end.is_vertical {
@@ -103,6 +160,11 @@ fn Wedge.cut_short_by(self, shadow: Wedge) -> Wedge? {
 
 // Adds the next wedge of a fan. Joining neighbors makes a wall that's drawn in pieces one mirror.
 fn add_to_fan(edit fan: List<Wedge>, wedge: Wedge) {
+  claim every ray: Ray {
+    swept = sweep(old fan, ray).then(wedge, ray)
+    if is_ray(ray) and swept != :broken { sweep(fan, ray) == swept }
+  }
+
   if not is_before(wedge.first, wedge.last) { return }
   if edit fan.last() is some(previous) and previous.end == wedge.end {
     previous.last = wedge.last
@@ -111,19 +173,51 @@ fn add_to_fan(edit fan: List<Wedge>, wedge: Wedge) {
   }
 }
 
+// Adds a wedge to a fan, in up to three pieces, with its rays in the shadow cut short.
+fn add_shadowed(edit fan: List<Wedge>, wedge: Wedge, shadow: Wedge) {
+  proved require shadow.end is not none
+  claim every ray: Ray {
+    swept = sweep(old fan, ray).then(wedge, ray)
+    if is_ray(ray) and swept != :broken {
+      sweep(fan, ray) == if wedge.holds(ray) { swept.cut_short_by(shadow, ray) } else { swept }
+    }
+  }
+
+  if wedge.cut_short_by(shadow) is some(cut) {
+    add_to_fan(edit fan, Wedge { ..wedge, last: cut.first })
+    add_to_fan(edit fan, cut)
+    add_to_fan(edit fan, Wedge { ..wedge, first: cut.last })
+  } else {
+    add_to_fan(edit fan, wedge)
+  }
+}
+
 // Splits a beam that has no end yet by the wall that each of its rays hits first.
 fn Beam.split(self, walls: [Wall]) -> List<Wedge> {
+  proved require @wedge.end is none
+  claim every ray: Ray {
+    if @wedge.holds(ray) {
+      sweep(result, ray) == :ends_at(@view().first_hit(walls, ray))
+    }
+  }
+
   var fan: List<Wedge> = [@wedge], next = List<Wedge>()
-  for wall in walls {
-    shadow = @shadow_of(wall) else continue
-    for wedge in fan {
-      if wedge.cut_short_by(shadow) is some(cut) {
-        add_to_fan(edit next, Wedge { ..wedge, last: cut.first })
-        add_to_fan(edit next, cut)
-        add_to_fan(edit next, Wedge { ..wedge, first: cut.last })
-      } else {
-        add_to_fan(edit next, wedge)
+  for done, wall in walls {
+    invariant next.is_empty()
+    invariant every ray: Ray {
+      if @wedge.holds(ray) {
+        sweep(fan, ray) == :ends_at(@view().first_hit(walls[..done], ray))
       }
+    }
+
+    shadow = @shadow_of(wall) else continue
+    for at, wedge in fan {
+      invariant every ray: Ray {
+        swept = sweep(fan[..at], ray)
+        if is_ray(ray) and swept != :broken { sweep(next, ray) == swept.cut_short_by(shadow, ray) }
+      }
+
+      add_shadowed(edit next, wedge, shadow)
     }
 
     swap(edit fan, edit next)
@@ -150,6 +244,8 @@ pub fn Images.of(walls: [Wall], source: Point, bounces: Size) -> Images {
 }
 
 fn Images.spread(edit self, walls: [Wall], beam: Beam, bounces_left: Size) {
+  proved require beam.wedge.end is none
+
   for wedge in beam.split(walls) {
     @beams.push(Beam { ..beam, wedge })
     if bounces_left > 0 and wedge.end is some(mirror) {
