@@ -4,7 +4,7 @@
 // unheard. So each image keeps the beam of rays that really leave it, and is only mirrored in the
 // walls which that beam reaches. routes.stet has the last word on each image, so proposing too
 // many only costs time, but one that's left out is an echo lost.
-part proofs/fans
+part proofs/fans, proofs/beams
 
 import ./grid { Heading, Point, Wall }
 
@@ -230,7 +230,18 @@ fn Beam.split(self, walls: [Wall]) -> List<Wedge> {
 // The images of one source, which serve for every listener.
 pub type Images { beams: List<Beam> }
 
+// Whether the beams follow every ray from the source, through that many bounces.
+pub spec fn Images.are_complete(self, walls: [Wall], source: Point, bounces: Int) -> Bool {
+  every heading: Heading {
+    every ray: Ray {
+      if is_ray(ray) { @follow(walls, View.around(source, heading), ray, bounces) }
+    }
+  }
+}
+
 pub fn Images.of(walls: [Wall], source: Point, bounces: Size) -> Images {
+  claim result.are_complete(walls, source, bounces)
+
   var images = Images { beams: [] }
   quadrant = Wedge { first: Ray { x: 1, y: 0 }, last: Ray { x: 0, y: 1 }, end: none }
   northeast = Heading { x: 1, y: 1 }
@@ -245,12 +256,28 @@ pub fn Images.of(walls: [Wall], source: Point, bounces: Size) -> Images {
 
 fn Images.spread(edit self, walls: [Wall], beam: Beam, bounces_left: Size) {
   proved require beam.wedge.end is none
+  claim every kept in old @beams { @beams.has(kept) }
+  claim every ray: Ray {
+    if beam.wedge.holds(ray) { @follow(walls, beam.view(), ray, bounces_left) }
+  }
 
-  for wedge in beam.split(walls) {
+  fan = beam.split(walls)
+  for at, wedge in fan {
+    invariant every kept in old @beams { @beams.has(kept) }
+    invariant every done in fan[..at] {
+      every ray: Ray {
+        if done.holds(ray) and line_of(done.end) == beam.view().first_hit(walls, ray) {
+          @follow(walls, beam.view(), ray, bounces_left)
+        }
+      }
+    }
+
     @beams.push(Beam { ..beam, wedge })
     if bounces_left > 0 and wedge.end is some(mirror) {
       frame = beam.frame.mirrored(mirror)
       reflected = Beam { frame, start: mirror, wedge: Wedge { ..wedge, end: none } }
+      prove reflected.view()
+        == beam.view().mirrored(Line { is_vertical: mirror.is_vertical, distance: mirror.distance })
       @spread(walls, reflected, bounces_left - 1)
     }
   }
