@@ -4,9 +4,12 @@
 // unheard. So each image keeps the beam of rays that really leave it, and is only mirrored in the
 // walls which that beam reaches. routes.stet has the last word on each image, so proposing too
 // many only costs time, but one that's left out is an echo lost.
-part proofs/fans, proofs/beams
+part proofs/fans, proofs/beams, proofs/paths, proofs/stretching
 
+import ./corners { Arms }
 import ./grid { Heading, Point, Wall }
+import ./rays { Leg, moved }
+import ./routes { Offset, Stretch }
 
 // A beam is measured from its image, with the axes turned so that its rays have x and y >= 0.
 type Frame { image: Point, heading: Heading }
@@ -88,8 +91,16 @@ type Wedge { first: Ray, last: Ray, end: Mirror? }
 // The part of a wedge that's past the mirror at which it last bounced.
 data Beam { frame: Frame, start: Mirror?, wedge: Wedge }
 
+spec fn Beam.reaches(self, listener: Point) -> Bool {
+  any ray: Ray {
+    @wedge.holds(ray) and @view().shows(listener, ray.x, ray.y, line_of(@wedge.end))
+  }
+}
+
 // A beam includes its edges, so that a path into a corner is proposed too.
 fn Beam.covers(self, listener: Point) -> Bool {
+  claim if @reaches(listener) { result }
+
   point = @frame.locate(listener.x, listener.y)
   point.x >= 0
     and point.y >= 0
@@ -283,12 +294,48 @@ fn Images.spread(edit self, walls: [Wall], beam: Beam, bounces_left: Size) {
   }
 }
 
+// Whether a beam reaches the listener from an image at that offset.
+pub spec fn Images.offer(self, listener: Point, offset: Offset) -> Bool {
+  any beam in @beams {
+    beam.reaches(listener)
+      and beam.frame.image.x == listener.x + offset.x
+      and beam.frame.image.y == listener.y + offset.y
+  }
+}
+
 // Each image appears once, though two orders of the walls in a corner lead to the same one.
 pub fn Images.seen_from(self, listener: Point) -> Set<Point> {
+  claim every offset: Offset {
+    if @offer(listener, offset) {
+      any image in result {
+        image.x == listener.x + offset.x and image.y == listener.y + offset.y
+      }
+    }
+  }
+
   var seen = Set<Point>()
   for beam in @beams {
     if beam.covers(listener) { seen.add(beam.frame.image) }
   }
 
   seen
+}
+
+// No echo is lost: every real path from the source, with few enough bounces, has its image offered.
+pub proof fn every_route_is_offered(
+  images: Images,
+  walls: [Wall],
+  source: Point,
+  bounces: Int,
+  legs: [Leg],
+  listener: Point,
+  offset: Offset,
+) {
+  require images.are_complete(walls, source, bounces)
+  require routes.is_route(walls, legs, source, listener, offset), rays.bounce_count(legs) <= bounces
+  claim images.offer(listener, routes.offset_back(offset, legs))
+
+  ray = Ray { x: offset.x.abs(), y: offset.y.abs() }
+  ray_takes_the_route(walls, legs, source, listener, offset, ray)
+  prove images.follow(walls, View.around(source, legs[0].heading), ray, bounces)
 }

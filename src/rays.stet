@@ -47,6 +47,18 @@ pub spec fn is_path(walls: [Wall], legs: [Leg]) -> Bool {
 
 pub spec fn length(legs: [Leg]) -> Int { legs.sum(leg => leg.steps) }
 
+// The number of walls that turn one leg into the next, which is two in an inside corner.
+pub spec fn walls_between(leg: Leg, next: Leg) -> Int {
+  Int(leg.heading.x != next.heading.x) + Int(leg.heading.y != next.heading.y)
+}
+
+pub spec fn bounce_count(legs: [Leg]) -> Int {
+  claim result >= 0
+
+  if legs.size < 2 { return 0 }
+  bounce_count(legs[..legs.size - 1]) + walls_between(legs[legs.size - 2], legs[legs.size - 1])
+}
+
 // The first and last of the steps from 1 to `limit` at which one coordinate is within low..=high.
 // If there are none, the first is greater than the last.
 fn steps_within(from: Int, sign: Sign, low: Int, high: Int, limit: Int) -> (Int, Int) {

@@ -69,10 +69,14 @@ pub fn trace(walls: [Wall], from: Point, to: Point, offset: Offset) -> List<Leg>
   if legs[legs.size - 1].end() == stretch.point(to) { legs } else { none }
 }
 
-// Whether the legs are a real path between the two points, which unfolds to `offset`.
+// Whether the legs are a real path between the two points, which unfolds to `offset`. It's only
+// about plans that can be stretched without overflow, as all within the grid's limits can.
 pub spec fn is_route(walls: [Wall], legs: [Leg], from: Point, to: Point, offset: Offset) -> Bool {
   stretch = Stretch.of(offset)
-  is_path(stretch.walls(walls), legs)
+  stretch.walls(walls) returns _
+    and stretch.point(from) returns _
+    and stretch.point(to) returns _
+    and is_path(stretch.walls(walls), legs)
     and legs[0].start == stretch.point(from)
     and ends_at(legs[legs.size - 1], stretch.point(to))
     and legs[0].heading.x * rays.length(legs) == offset.x * stretch.x
