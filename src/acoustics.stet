@@ -66,9 +66,14 @@ pub type Energy = Decimal(6)
 // only a wall that absorbs everything leaves 0.
 pub fn energy_after(absorptions: [Absorption]) -> Energy {
   require absorptions.size <= max_bounces
+  claim 0 <= result <= 1
+  claim (result == 0) == any absorption in absorptions { absorption == 1 }
 
   var left = 1, whole = 1
-  for absorption in absorptions {
+  for at, absorption in absorptions {
+    invariant 0 <= left <= whole and whole > 0
+    invariant (left == 0) == any earlier in absorptions[..at] { earlier == 1 }
+
     left *= 100 - absorption.units
     whole *= 100
   }

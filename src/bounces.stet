@@ -1,5 +1,5 @@
 // Reads the bounces off a traced path: where each is, and how much it absorbs.
-import ./grid { Absorption, Point, Wall }
+import ./grid { Absorption, Heading, Point, Wall }
 import ./rays { Leg }
 import ./routes { Offset, Stretch }
 
@@ -7,12 +7,42 @@ import ./routes { Offset, Stretch }
 pub type Position = Decimal(3)
 pub data Bounce { x: Position, y: Position, absorption: Absorption }
 
+// Whether this wall is one of those that turn a path from that heading onto the leg.
+spec fn turns(wall: Wall, arriving: Heading, leg: Leg) -> Bool {
+  turns_x = arriving.x != leg.heading.x
+  turns_y = arriving.y != leg.heading.y
+  wall.touches(leg.start)
+    and if wall.is_vertical() {
+      turns_x and (not turns_y or wall.south <= leg.start.y + leg.heading.y <= wall.north)
+    } else {
+      turns_y and (not turns_x or wall.west <= leg.start.x + leg.heading.x <= wall.east)
+    }
+}
+
+spec fn is_absorbed_at(walls: [Wall], arriving: Heading, leg: Leg) -> Bool {
+  any wall in walls { wall.absorption == 1 and turns(wall, arriving, leg) }
+}
+
+// Whether the path bounces off a wall that absorbs everything.
+pub spec fn is_absorbed(walls: [Wall], legs: [Leg], offset: Offset) -> Bool {
+  any i in 1..legs.size {
+    is_absorbed_at(Stretch.of(offset).walls(walls), legs[i - 1].heading, legs[i])
+  }
+}
+
 // Lists the bounces in the order that the sound makes them. An inside corner is two at one place.
 pub fn along(walls: [Wall], legs: [Leg], offset: Offset) -> List<Bounce> {
+  claim result.size == rays.bounce_count(legs)
+  claim is_absorbed(walls, legs, offset) == any bounce in result { bounce.absorption == 1 }
+
   stretch = Stretch.of(offset)
   stretched = stretch.walls(walls)
   var bounces = List<Bounce>()
   for i in reverse 1..legs.size {
+    invariant bounces.size + rays.bounce_count(legs.first_items(i)) == rays.bounce_count(legs)
+    invariant (any bounce in bounces { bounce.absorption == 1 })
+      == any j in max(i, 1)..legs.size { is_absorbed_at(stretched, legs[j - 1].heading, legs[j]) }
+
     before = legs[i - 1].heading
     after = legs[i].heading
     point = legs[i].start
@@ -39,11 +69,23 @@ pub fn along(walls: [Wall], legs: [Leg], offset: Offset) -> List<Bounce> {
 }
 
 fn unstretched(coordinate: Int, times: Int) -> Position {
+  // It's within half a thousandth of `coordinate / times`.
+  claim if times > 0 {
+    -times <= 2 * (result.units * times - 1000 * coordinate) <= times
+  }
+
   Position.from_ratio(coordinate, times, :half_up) else panic("a bounce is on the grid")
 }
 
 // Walls may overlap, or meet at a seam. This picks among those that touch both points.
 fn most_absorbent(walls: [Wall], a: Point, b: Point, is_vertical: Bool) -> Absorption {
+  claim (result == 1) == any wall in walls {
+    wall.absorption == 1
+      and wall.is_vertical() == is_vertical
+      and wall.touches(a)
+      and wall.touches(b)
+  }
+
   walls
       .filter(wall => wall.is_vertical() == is_vertical and wall.touches(a) and wall.touches(b))
       .map(wall => wall.absorption)

@@ -33,6 +33,7 @@ pub fn Stretch.walls(self, walls: [Wall]) -> List<Wall> {
       and result[i].east == wall.east * @x
       and result[i].south == wall.south * @y
       and result[i].north == wall.north * @y
+      and result[i].absorption == wall.absorption
   }
 
   walls.map(wall => Wall {
