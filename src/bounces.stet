@@ -92,3 +92,23 @@ fn most_absorbent(walls: [Wall], a: Point, b: Point, is_vertical: Bool) -> Absor
       .max()
     else panic("a path only bounces on a wall")
 }
+
+// A path bounces off the same walls in both directions.
+pub proof fn absorbing_is_reversible(
+  walls: [Wall],
+  legs: [Leg],
+  a: Point,
+  b: Point,
+  offset: Offset,
+) {
+  require routes.is_route(walls, legs, a, b, offset), not is_absorbed(walls, legs, offset)
+  claim not is_absorbed(walls, routes.route_back(legs, b, offset), routes.offset_back(offset, legs))
+
+  routes.routes_are_reversible(walls, legs, a, b, offset)
+  stretched = Stretch.of(offset).walls(walls)
+  back = routes.route_back(legs, b, offset)
+  prove every i in 1..back.size { not is_absorbed_at(stretched, back[i - 1].heading, back[i]) } by {
+    prove rays.bounces_into(stretched, legs[legs.size - 1 - i], legs[legs.size - i])
+    prove not is_absorbed_at(stretched, legs[legs.size - 1 - i].heading, legs[legs.size - i])
+  }
+}

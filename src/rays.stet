@@ -211,6 +211,23 @@ proof fn way_back_is_as_long(legs: [Leg], back: [Leg]) {
   if legs.size > 0 { way_back_is_as_long(legs[1..], back[..back.size - 1]) }
 }
 
+pub proof fn way_back_bounces_as_often(legs: [Leg], back: [Leg]) {
+  require is_way_back(legs, back)
+  claim bounce_count(back) == bounce_count(legs)
+
+  if legs.size > 1 {
+    way_back_bounces_as_often(legs[1..], back[..back.size - 1])
+    bounces_count_from_the_front(legs)
+  }
+}
+
+proof fn bounces_count_from_the_front(legs: [Leg]) {
+  require legs.size > 1
+  claim bounce_count(legs) == walls_between(legs[0], legs[1]) + bounce_count(legs[1..])
+
+  if legs.size > 2 { bounces_count_from_the_front(legs[..legs.size - 1]) }
+}
+
 // The way back along a path that ends at `end`.
 pub spec fn way_back(legs: [Leg], end: Point) -> [Leg] {
   claim result.size == legs.size

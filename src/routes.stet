@@ -103,11 +103,40 @@ pub proof fn tracing_is_reversible(walls: [Wall], a: Point, b: Point, offset: Of
   }
 
   if trace(walls, a, b, offset) is some(legs) and offset != Offset { x: 0, y: 0 } {
-    stretch = Stretch.of(offset)
-    back = rays.way_back(legs, stretch.point(b))
-    rays.paths_are_reversible(stretch.walls(walls), legs, back)
-    rays.keeps_its_slant(stretch.walls(walls), legs, legs.size - 1)
-    prove Stretch.of(offset_back(offset, legs)) == stretch
-    prove is_route(walls, back, b, a, offset_back(offset, legs))
+    routes_are_reversible(walls, legs, a, b, offset)
   }
+}
+
+// The legs of a route that ends at `end`, run from there to its start.
+pub spec fn route_back(legs: [Leg], end: Point, offset: Offset) -> [Leg] {
+  rays.way_back(legs, Stretch.of(offset).point(end))
+}
+
+pub proof fn routes_are_reversible(walls: [Wall], legs: [Leg], a: Point, b: Point, offset: Offset) {
+  require is_route(walls, legs, a, b, offset)
+  claim is_way_back(legs, route_back(legs, b, offset))
+  claim Stretch.of(offset_back(offset, legs)) == Stretch.of(offset)
+  claim is_route(walls, route_back(legs, b, offset), b, a, offset_back(offset, legs))
+  claim offset_back(offset_back(offset, legs), route_back(legs, b, offset)) == offset
+
+  stretch = Stretch.of(offset)
+  rays.paths_are_reversible(stretch.walls(walls), legs, route_back(legs, b, offset))
+  rays.keeps_its_slant(stretch.walls(walls), legs, legs.size - 1)
+  prove rays.length(legs) > 0
+  offsets_are_reversible(offset, legs, rays.length(legs))
+}
+
+// This has the multiplying, which is quicker to prove away from the walls.
+proof fn offsets_are_reversible(offset: Offset, legs: [Leg], length: Int) {
+  require legs.size > 0, length > 0
+  require legs[0].heading.x * length == offset.x * Stretch.of(offset).x
+  require legs[0].heading.y * length == offset.y * Stretch.of(offset).y
+  require (legs[legs.size - 1].heading.x == 0) == (legs[0].heading.x == 0)
+  require (legs[legs.size - 1].heading.y == 0) == (legs[0].heading.y == 0)
+  claim legs[0].heading.x == offset.x.sign() and legs[0].heading.y == offset.y.sign()
+  claim Stretch.of(offset_back(offset, legs)) == Stretch.of(offset)
+  claim -legs[legs.size - 1].heading.x * length
+    == offset_back(offset, legs).x * Stretch.of(offset).x
+  claim -legs[legs.size - 1].heading.y * length
+    == offset_back(offset, legs).y * Stretch.of(offset).y
 }
