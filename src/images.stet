@@ -92,7 +92,7 @@ type Wedge { first: Ray, last: Ray, end: Mirror? }
 data Beam { frame: Frame, start: Mirror?, wedge: Wedge }
 
 spec fn Beam.reaches(self, listener: Point) -> Bool {
-  any ray: Ray {
+  @view().shows(listener, 0, 0, none) or any ray: Ray {
     @wedge.holds(ray) and @view().shows(listener, ray.x, ray.y, line_of(@wedge.end))
   }
 }
@@ -338,4 +338,14 @@ pub proof fn every_route_is_offered(
   ray = Ray { x: offset.x.abs(), y: offset.y.abs() }
   ray_takes_the_route(walls, legs, source, listener, offset, ray)
   prove images.follow(walls, View.around(source, legs[0].heading), ray, bounces)
+}
+
+// A listener at the source's own point is offered the source, though no ray leads there.
+pub proof fn source_is_offered(images: Images, walls: [Wall], source: Point, bounces: Int) {
+  require images.are_complete(walls, source, bounces), bounces >= 0
+  claim images.offer(source, Offset { x: 0, y: 0 })
+
+  view = View.around(source, Heading { x: 1, y: 1 })
+  prove images.follow(walls, view, Ray { x: 1, y: 1 }, bounces)
+  prove view.bounced(walls, Ray { x: 1, y: 1 }, 0) == view
 }
