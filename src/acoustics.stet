@@ -40,10 +40,20 @@ spec fn takes_at_least(timing: Timing, offset: Offset, halves: Int) -> Bool {
 pub fn Timing.delay(self, offset: Offset) -> Int {
   claim takes_at_least(self, offset, 2 * result - 1)
   claim not takes_at_least(self, offset, 2 * result + 1)
+  claim never panics
+  claim terminates
 
   scale = i128(2 * @rate * @step.units)
   root = wide_square_root(i128(offset.x * offset.x + offset.y * offset.y) * (scale * scale))
   (root + @speed.units) / (2 * @speed.units)
+}
+
+// A delay depends on how far the sound goes, and not on which way.
+pub proof fn mirroring_keeps_a_delay(timing: Timing, a: Offset, b: Offset) {
+  require a.x.abs() == b.x.abs(), a.y.abs() == b.y.abs()
+  claim timing.delay(a) == timing.delay(b)
+
+  prove a.x * a.x + a.y * a.y == b.x * b.x + b.y * b.y
 }
 
 pub type Degrees = Int where 0 <= it < 360

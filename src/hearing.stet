@@ -1,6 +1,6 @@
 // The rule for which echoes a listener hears of a source. It says nothing of how to find them, and
 // only claims use it.
-import ./acoustics { Timing }
+import ./acoustics { Bounces, Timing }
 import ./bounces
 import ./echoes { Echo }
 import ./grid { Point, Wall }
@@ -8,12 +8,12 @@ import ./rays { Leg }
 import ./routes { Offset }
 
 // All that decides what one listener hears of one source.
-pub spec data Hearing {
+pub data Hearing {
   walls: [Wall],
   source: Point,
   listener: Point,
   timing: Timing,
-  max_bounces: Int,
+  max_bounces: Bounces,
 }
 
 // Whether the legs are a real path from the listener back to the source, with few enough bounces,
@@ -59,4 +59,78 @@ pub spec fn Hearing.is_exactly(self, heard: [Echo]) -> Bool {
     and every j in 0..heard.size {
       every i in 0..j { may_precede(heard[i], heard[j]) }
     }
+}
+
+pub spec fn Hearing.swapped(self) -> Hearing {
+  Hearing { ..self, source: @listener, listener: @source }
+}
+
+// Swapping source and listener gives the same list of delays.
+pub proof fn swapping_keeps_every_delay(rule: Hearing, there: [Echo], back: [Echo]) {
+  require rule.is_exactly(there), rule.swapped().is_exactly(back)
+  claim there.size == back.size
+  claim every i in 0..there.size { there[i].delay == back[i].delay }
+
+  prove every i in 0..there.size { i < back.size and back[i].delay <= there[i].delay } by {
+    as_many_come_back(rule, there, back, i)
+  }
+
+  prove every i in 0..back.size { i < there.size and there[i].delay <= back[i].delay } by {
+    as_many_come_back(rule.swapped(), back, there, i)
+  }
+
+  if there.size > back.size { as_many_come_back(rule, there, back, back.size) }
+  if back.size > there.size { as_many_come_back(rule.swapped(), back, there, there.size) }
+}
+
+// The echoes up to `last` all have different twins in `back`, and none of those is later than it.
+proof fn as_many_come_back(rule: Hearing, there: [Echo], back: [Echo], last: Int) {
+  require rule.is_exactly(there), rule.swapped().is_exactly(back), 0 <= last < there.size
+  claim last < back.size and back[last].delay <= there[last].delay
+
+  early = there[..=last]
+  prove every echo in early {
+    0 <= rule.twin_in(back, echo) < back.size
+      and back[rule.twin_in(back, echo)].delay <= there[last].delay
+      and rule.swapped().offset_back(back[rule.twin_in(back, echo)]) == echo.offset
+  } by {
+    echo_has_a_twin(rule, echo, back)
+  }
+
+  prove early.all_distinct(echo => rule.twin_in(back, echo))
+  if last >= back.size or back[last].delay > there[last].delay {
+    pigeonhole_in_range(early, echo => rule.twin_in(back, echo), 0, last)
+  }
+}
+
+spec fn Hearing.offset_back(self, echo: Echo) -> Offset {
+  routes.offset_back(echo.offset, routes.trace(@walls, @listener, @source, echo.offset) else [])
+}
+
+// The position of the echo that takes the same path the other way, or -1.
+spec fn Hearing.twin_in(self, back: [Echo], echo: Echo) -> Int {
+  opaque
+  back.find_where(twin => twin.offset == @offset_back(echo)) else -1
+}
+
+proof fn echo_has_a_twin(rule: Hearing, echo: Echo, back: [Echo]) {
+  require rule.is_real(echo), rule.swapped().is_exactly(back)
+  claim 0 <= rule.twin_in(back, echo) < back.size
+  claim back[rule.twin_in(back, echo)].delay == echo.delay
+  claim rule.swapped().offset_back(back[rule.twin_in(back, echo)]) == echo.offset
+
+  offset = rule.offset_back(echo)
+  if echo.offset == Offset { x: 0, y: 0 } {
+    prove rule.swapped().is_audible([], offset)
+  } else if routes.trace(rule.walls, rule.listener, rule.source, echo.offset) is some(legs) {
+    legs_back = routes.route_back(legs, rule.source, echo.offset)
+    routes.routes_are_reversible(rule.walls, legs, rule.listener, rule.source, echo.offset)
+    rays.way_back_bounces_as_often(legs, legs_back)
+    bounces.absorbing_is_reversible(rule.walls, legs, rule.listener, rule.source, echo.offset)
+    prove rule.swapped().is_audible(legs_back, offset)
+  }
+
+  prove any twin in back { twin.offset == offset }
+  prove back[rule.twin_in(back, echo)].offset == offset
+  acoustics.mirroring_keeps_a_delay(rule.timing, offset, echo.offset)
 }
