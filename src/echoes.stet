@@ -27,10 +27,14 @@ pub type Sound {
   claim @images.are_complete(@walls, @source, @max_bounces)
 
 pub fn Sound.new(walls: [Wall], source: Point, timing: Timing, max_bounces: Bounces) -> Sound {
+  claim every listener: Point {
+    identical(result.hearing_at(listener), Hearing { walls, source, listener, timing, max_bounces })
+  }
+
   Sound { walls, source, timing, max_bounces, images: Images.of(walls, source, max_bounces) }
 }
 
-spec fn Sound.hearing_at(self, listener: Point) -> Hearing {
+pub spec fn Sound.hearing_at(self, listener: Point) -> Hearing {
   Hearing { walls: @walls, source: @source, listener, timing: @timing, max_bounces: @max_bounces }
 }
 

@@ -53,6 +53,7 @@ spec fn may_precede(a: Echo, b: Echo) -> Bool {
 
 // Whether the list has an echo for each audible path, once and in order, and no other.
 pub spec fn Hearing.is_exactly(self, heard: [Echo]) -> Bool {
+  opaque
   (every echo in heard { @is_real(echo) })
     and @misses_none(heard)
     and heard.all_distinct(echo => echo.offset)

@@ -1,8 +1,11 @@
 // Builds each listening point's echo table, which has the echoes of every source.
+part proofs/rows
+
 import ./acoustics { Bounces, Degrees, Energy, Timing }
 import ./bounces { Bounce }
-import ./echoes { Sound }
-import ./scene { Scene }
+import ./echoes { Echo, Sound }
+import ./hearing { Hearing }
+import ./scene { Place, Scene }
 
 // All that a player can hear of an echo. `source` is a position in the scene's list of sources.
 pub data Row { source: Size, delay: Int, direction: Degrees?, energy: Energy }
@@ -11,6 +14,41 @@ pub data Row { source: Size, delay: Int, direction: Degrees?, energy: Energy }
 // they don't tell two tables apart.
 pub data Table { rows: List<Row>, paths: List<List<Bounce>>? }
 
+// Adds the next source's echoes.
+fn Table.add(edit self, source: Size, heard: [Echo]) {
+  proved require @is_well_formed(source, @paths is not none)
+  claim @is_well_formed(source + 1, (old @paths) is not none)
+  claim every rule: Hearing {
+    if rule.is_exactly(heard) { @follows(source, rule) }
+  }
+
+  claim every earlier in 0..source {
+    every rule: Hearing {
+      if (old self).follows(earlier, rule) { @follows(earlier, rule) }
+    }
+  }
+
+  for done, echo in heard {
+    invariant @is_well_formed(source + 1, (old @paths) is not none)
+    invariant @rows.size == old @rows.size + done and (old @rows).is_prefix_of(@rows)
+    invariant if (old @paths) is some(was) and @paths is some(now) { was.is_prefix_of(now) }
+    invariant every i in 0..done { @shows(old @rows.size + i, source, heard[i]) }
+    invariant every at in old @rows.size..@rows.size { @rows[at].source == source }
+
+    @rows.push(Row { source, delay: echo.delay, direction: echo.direction, energy: echo.energy })
+    if edit @paths is some(paths) { paths.push(echo.bounces) }
+  }
+
+  prove @lists_at(old @rows.size, source, heard)
+  prove every earlier in 0..source {
+    every kept: List<Echo> {
+      every start: Int {
+        if (old self).lists_at(start, earlier, kept) { @lists_at(start, earlier, kept) }
+      }
+    }
+  }
+}
+
 // Returns a table for each of the scene's listeners, in order.
 pub fn build(
   scene: Scene,
@@ -18,16 +56,45 @@ pub fn build(
   max_bounces: Bounces,
   keeps_paths: Bool = false,
 ) -> List<Table> {
+  claim are_right(result, scene, timing, max_bounces)
+  claim every table in result { table.is_well_formed(scene.sources.size, keeps_paths) }
+
   empty = Table { rows: [], paths: if keeps_paths { [] } else { none } }
   var tables = List.filled(scene.listeners.size, empty)
   for source, place in scene.sources {
+    invariant tables.size == scene.listeners.size
+    invariant every table in tables { table.is_well_formed(source, keeps_paths) }
+    invariant every j in 0..tables.size {
+      every done in 0..source {
+        tables[j].follows(
+          done,
+          hearing_in(scene, timing, max_bounces, scene.sources[done], scene.listeners[j]),
+        )
+      }
+    }
+
     sound = Sound(scene.walls, place.point, timing, max_bounces)
     for i, listener in scene.listeners {
-      for echo in sound.heard_at(listener.point) {
-        row = Row { source, delay: echo.delay, direction: echo.direction, energy: echo.energy }
-        tables[i].rows.push(row)
-        if edit tables[i].paths is some(paths) { paths.push(echo.bounces) }
+      invariant tables.size == scene.listeners.size
+      invariant every j, table in tables { table.is_well_formed(source + Int(j < i), keeps_paths) }
+      invariant every j in 0..tables.size {
+        every done in 0..source + Int(j < i) {
+          tables[j].follows(
+            done,
+            hearing_in(scene, timing, max_bounces, scene.sources[done], scene.listeners[j]),
+          )
+        }
       }
+
+      spec rule = hearing_in(scene, timing, max_bounces, place, listener)
+      heard = sound.heard_at(listener.point)
+      prove identical(sound.hearing_at(listener.point), rule)
+      prove rule.is_exactly(heard) by {
+        same_rule_same_echoes(sound.hearing_at(listener.point), rule, heard)
+      }
+
+      tables[i].add(source, heard)
+      prove tables[i].follows(source, rule)
     }
   }
 

@@ -1,0 +1,73 @@
+// What it means for a table's rows to be right.
+part of tables
+
+// Whether every row is of one of that many sources, and has a path just if those are kept.
+spec fn Table.is_well_formed(self, sources: Int, keeps_paths: Bool) -> Bool {
+  (every row in @rows { row.source < sources })
+    and if @paths is some(paths) {
+      keeps_paths and paths.size == @rows.size
+    } else {
+      not keeps_paths
+    }
+}
+
+// Whether the row at that position, and its path if there is one, are this echo's.
+spec fn Table.shows(self, at: Int, source: Int, echo: Echo) -> Bool {
+  @rows.get(at) is some(row)
+    and row.source == source
+    and row.delay == echo.delay
+    and row.direction == echo.direction
+    and row.energy == echo.energy
+    and if @paths is some(paths) {
+      paths.get(at) is some(path) and path == echo.bounces
+    } else {
+      true
+    }
+}
+
+// Whether the rows from `start` on are these echoes, between those of earlier and later sources.
+spec fn Table.lists_at(self, start: Int, source: Int, heard: [Echo]) -> Bool {
+  0 <= start <= @rows.size - heard.size
+    and (every at in 0..start { @rows[at].source < source })
+    and (every i, echo in heard { @shows(start + i, source, echo) })
+    and (every at in start + heard.size..@rows.size { @rows[at].source > source })
+}
+
+// Whether the table's rows for this source are exactly the echoes that the rule calls for.
+spec fn Table.follows(self, source: Int, rule: Hearing) -> Bool {
+  opaque
+  any heard: List<Echo> {
+    rule.is_exactly(heard) and any start: Int { @lists_at(start, source, heard) }
+  }
+}
+
+spec fn hearing_in(
+  scene: Scene,
+  timing: Timing,
+  max_bounces: Bounces,
+  source: Place,
+  listener: Place,
+) -> Hearing {
+  Hearing {
+    walls: scene.walls,
+    source: source.point,
+    listener: listener.point,
+    timing,
+    max_bounces,
+  }
+}
+
+// Whether each listener has a table, with just what it hears of each source.
+pub spec fn are_right(tables: [Table], scene: Scene, timing: Timing, max_bounces: Bounces) -> Bool {
+  tables.size == scene.listeners.size and every i, listener in scene.listeners {
+    (every row in tables[i].rows { row.source < scene.sources.size })
+      and every source, place in scene.sources {
+        tables[i].follows(source, hearing_in(scene, timing, max_bounces, place, listener))
+      }
+  }
+}
+
+proof fn same_rule_same_echoes(a: Hearing, b: Hearing, heard: [Echo]) {
+  require identical(a, b), a.is_exactly(heard)
+  claim b.is_exactly(heard)
+}
