@@ -28,6 +28,17 @@ Options is cli.Cli {
   file as "SCENE", bounces as "-b --bounces", rate as "-r --rate"
 }
 
+// Either report is given the right tables for its scene, and for the options that were asked for.
+claim before text_report.write(plan, found, _) { are_as_asked(found, plan) }
+claim before json_report.write(plan, _, _, found, _) { are_as_asked(found, plan) }
+
+spec fn are_as_asked(found: [tables.Table], plan: scene.Scene) -> Bool {
+  any cli.read<Options>(_, _, _, _, _) returned options {
+    timing = Timing { step: plan.step, speed: options.speed, rate: options.rate }
+    tables.are_right(found, plan, timing, options.bounces)
+  }
+}
+
 fn report_error(exit_code: u8, message: Str) -> u8 {
   io.report(exit_code, "echoes: {system.unquoted_line(message)}")
 }

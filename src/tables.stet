@@ -132,3 +132,23 @@ pub fn identical_groups(tables: [Table]) -> List<List<Int>> {
 
   groups.values().filter(group => group.size > 1)
 }
+
+// Take a source's rows in a listener's table. With the two swapped, in this scene or another with
+// the same walls, the rows have the same delays.
+pub proof fn swapping_keeps_the_delays(rule: Hearing, there: Table, a: Size, back: Table, b: Size) {
+  require there.follows(a, rule), back.follows(b, rule.swapped())
+  claim there.delays_from(a) == back.delays_from(b)
+
+  prove every heard: List<Echo> {
+    every heard_back: List<Echo> {
+      if rule.is_exactly(heard) and rule.swapped().is_exactly(heard_back) {
+        delays_of(heard) == delays_of(heard_back)
+      }
+    }
+  } by {
+    hearing.swapping_keeps_every_delay(rule, heard, heard_back)
+  }
+
+  rows_have_the_delays(there, a, rule)
+  rows_have_the_delays(back, b, rule.swapped())
+}

@@ -34,7 +34,7 @@ spec fn Table.lists_at(self, start: Int, source: Int, heard: [Echo]) -> Bool {
 }
 
 // Whether the table's rows for this source are exactly the echoes that the rule calls for.
-spec fn Table.follows(self, source: Int, rule: Hearing) -> Bool {
+pub spec fn Table.follows(self, source: Int, rule: Hearing) -> Bool {
   opaque
   any heard: List<Echo> {
     rule.is_exactly(heard) and any start: Int { @lists_at(start, source, heard) }
@@ -70,4 +70,42 @@ pub spec fn are_right(tables: [Table], scene: Scene, timing: Timing, max_bounces
 proof fn same_rule_same_echoes(a: Hearing, b: Hearing, heard: [Echo]) {
   require identical(a, b), a.is_exactly(heard)
   claim b.is_exactly(heard)
+}
+
+pub spec fn Table.delays_from(self, source: Int) -> [Int] {
+  @rows.filter(row => row.source == source).map(row => row.delay)
+}
+
+spec fn delays_of(heard: [Echo]) -> [Int] { heard.map(echo => echo.delay) }
+
+proof fn rows_have_the_delays(table: Table, source: Int, rule: Hearing) {
+  require table.follows(source, rule)
+  claim any heard: List<Echo> {
+    rule.is_exactly(heard) and table.delays_from(source) == delays_of(heard)
+  }
+
+  prove every heard: List<Echo> {
+    every start: Int {
+      if table.lists_at(start, source, heard) { table.delays_from(source) == delays_of(heard) }
+    }
+  } by {
+    listed_rows_have_the_delays(table, start, source, heard)
+  }
+}
+
+proof fn listed_rows_have_the_delays(table: Table, start: Int, source: Int, heard: [Echo]) {
+  require table.lists_at(start, source, heard)
+  claim table.delays_from(source) == delays_of(heard)
+
+  end = start + heard.size
+  own = table.rows[start..end]
+  prove every i in 0..heard.size { own[i].source == source and own[i].delay == heard[i].delay } by {
+    prove table.shows(start + i, source, heard[i])
+  }
+
+  prove table.rows == table.rows[..start] + own + table.rows[end..]
+  prove table.rows[..start].filter(row => row.source == source).is_empty()
+  prove table.rows[end..].filter(row => row.source == source).is_empty()
+  prove own.filter(row => row.source == source) == own
+  prove table.rows.filter(row => row.source == source) == own
 }
