@@ -52,8 +52,6 @@ pub fn Timing.delay(self, offset: Offset) -> Int {
 pub proof fn mirroring_keeps_a_delay(timing: Timing, a: Offset, b: Offset) {
   require a.x.abs() == b.x.abs(), a.y.abs() == b.y.abs()
   claim timing.delay(a) == timing.delay(b)
-
-  prove a.x * a.x + a.y * a.y == b.x * b.x + b.y * b.y
 }
 
 pub type Degrees = Int where 0 <= it < 360

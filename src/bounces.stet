@@ -104,7 +104,6 @@ pub proof fn absorbing_is_reversible(
   require routes.is_route(walls, legs, a, b, offset), not is_absorbed(walls, legs, offset)
   claim not is_absorbed(walls, routes.route_back(legs, b, offset), routes.offset_back(offset, legs))
 
-  routes.routes_are_reversible(walls, legs, a, b, offset)
   stretched = Stretch.of(offset).walls(walls)
   back = routes.route_back(legs, b, offset)
   prove every i in 1..back.size { not is_absorbed_at(stretched, back[i - 1].heading, back[i]) } by {

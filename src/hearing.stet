@@ -78,9 +78,6 @@ pub proof fn swapping_keeps_every_delay(rule: Hearing, there: [Echo], back: [Ech
   prove every i in 0..back.size { i < there.size and there[i].delay <= back[i].delay } by {
     as_many_come_back(rule.swapped(), back, there, i)
   }
-
-  if there.size > back.size { as_many_come_back(rule, there, back, back.size) }
-  if back.size > there.size { as_many_come_back(rule.swapped(), back, there, there.size) }
 }
 
 // The echoes up to `last` all have different twins in `back`, and none of those is later than it.

@@ -4,6 +4,8 @@
 // unheard. So each image keeps the beam of rays that really leave it, and is only mirrored in the
 // walls which that beam reaches. routes.stet has the last word on each image, so proposing too
 // many only costs time, but one that's left out is an echo lost.
+//
+// `every_route_is_offered` says that none is. The parts below are its proof, in the order to read.
 part proofs/fans, proofs/beams, proofs/paths, proofs/stretching
 
 import ./corners { Arms }
@@ -31,9 +33,6 @@ fn is_before(a: Ray, b: Ray) -> Bool {
         and is_past(a.x, a.y, ray) != is_past(b.x, b.y, ray) {
       result == is_past(b.x, b.y, ray)
     }
-  } by {
-    ray_separates_edges(a, b, ray)
-    ray_separates_edges(b, a, ray)
   }
 
   a.y * b.x < b.y * a.x
@@ -91,6 +90,7 @@ type Wedge { first: Ray, last: Ray, end: Mirror? }
 // The part of a wedge that's past the mirror at which it last bounced.
 data Beam { frame: Frame, start: Mirror?, wedge: Wedge }
 
+// Whether the listener is at the source itself, or on one of the beam's rays.
 spec fn Beam.reaches(self, listener: Point) -> Bool {
   @view().shows(listener, 0, 0, none) or any ray: Ray {
     @wedge.holds(ray) and @view().shows(listener, ray.x, ray.y, line_of(@wedge.end))
@@ -214,7 +214,7 @@ fn Beam.split(self, walls: [Wall]) -> List<Wedge> {
 
   var fan: List<Wedge> = [@wedge], next = List<Wedge>()
   for done, wall in walls {
-    invariant next.is_empty()
+    // Each ray ends at the nearest of the walls so far.
     invariant every ray: Ray {
       if @wedge.holds(ray) {
         sweep(fan, ray) == :ends_at(@view().first_hit(walls[..done], ray))
@@ -274,7 +274,6 @@ fn Images.spread(edit self, walls: [Wall], beam: Beam, bounces_left: Size) {
 
   fan = beam.split(walls)
   for at, wedge in fan {
-    invariant every kept in old @beams { @beams.has(kept) }
     invariant every done in fan[..at] {
       every ray: Ray {
         if done.holds(ray) and line_of(done.end) == beam.view().first_hit(walls, ray) {
@@ -337,7 +336,6 @@ pub proof fn every_route_is_offered(
 
   ray = Ray { x: offset.x.abs(), y: offset.y.abs() }
   ray_takes_the_route(walls, legs, source, listener, offset, ray)
-  prove images.follow(walls, View.around(source, legs[0].heading), ray, bounces)
 }
 
 // A listener at the source's own point is offered the source, though no ray leads there.

@@ -28,25 +28,14 @@ fn Table.add(edit self, source: Size, heard: [Echo]) {
     }
   }
 
-  for done, echo in heard {
+  for echo in heard {
     invariant @is_well_formed(source + 1, (old @paths) is not none)
-    invariant @rows.size == old @rows.size + done and (old @rows).is_prefix_of(@rows)
-    invariant if (old @paths) is some(was) and @paths is some(now) { was.is_prefix_of(now) }
-    invariant every i in 0..done { @shows(old @rows.size + i, source, heard[i]) }
-    invariant every at in old @rows.size..@rows.size { @rows[at].source == source }
 
     @rows.push(Row { source, delay: echo.delay, direction: echo.direction, energy: echo.energy })
     if edit @paths is some(paths) { paths.push(echo.bounces) }
   }
 
   prove @lists_at(old @rows.size, source, heard)
-  prove every earlier in 0..source {
-    every kept: List<Echo> {
-      every start: Int {
-        if (old self).lists_at(start, earlier, kept) { @lists_at(start, earlier, kept) }
-      }
-    }
-  }
 }
 
 // Returns a table for each of the scene's listeners, in order.
@@ -62,8 +51,6 @@ pub fn build(
   empty = Table { rows: [], paths: if keeps_paths { [] } else { none } }
   var tables = List.filled(scene.listeners.size, empty)
   for source, place in scene.sources {
-    invariant tables.size == scene.listeners.size
-    invariant every table in tables { table.is_well_formed(source, keeps_paths) }
     invariant every j in 0..tables.size {
       every done in 0..source {
         tables[j].follows(
@@ -75,7 +62,6 @@ pub fn build(
 
     sound = Sound(scene.walls, place.point, timing, max_bounces)
     for i, listener in scene.listeners {
-      invariant tables.size == scene.listeners.size
       invariant every j, table in tables { table.is_well_formed(source + Int(j < i), keeps_paths) }
       invariant every j in 0..tables.size {
         every done in 0..source + Int(j < i) {
@@ -86,15 +72,7 @@ pub fn build(
         }
       }
 
-      spec rule = hearing_in(scene, timing, max_bounces, place, listener)
-      heard = sound.heard_at(listener.point)
-      prove identical(sound.hearing_at(listener.point), rule)
-      prove rule.is_exactly(heard) by {
-        same_rule_same_echoes(sound.hearing_at(listener.point), rule, heard)
-      }
-
-      tables[i].add(source, heard)
-      prove tables[i].follows(source, rule)
+      tables[i].add(source, sound.heard_at(listener.point))
     }
   }
 
@@ -149,6 +127,7 @@ pub proof fn swapping_keeps_the_delays(rule: Hearing, there: Table, a: Size, bac
     hearing.swapping_keeps_every_delay(rule, heard, heard_back)
   }
 
+  // Each table's rows have the delays of such a list.
   rows_have_the_delays(there, a, rule)
   rows_have_the_delays(back, b, rule.swapped())
 }

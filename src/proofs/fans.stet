@@ -1,8 +1,8 @@
 // What it means for a beam to be split by the wall that each of its rays hits first.
 //
 // A ray on the edge between two wedges belongs to both, and a wedge with no width is dropped. So
-// these follow a ray that's turned by a hair, toward the y axis or else away from it, which is in
-// exactly one wedge and never hits a corner.
+// these follow a ray that's turned a hair toward the y axis, or off that axis if it's on it. The
+// turned ray is in exactly one wedge, and never hits a corner.
 part of images
 
 spec fn is_ray(ray: Ray) -> Bool { ray.x >= 0 and ray.y >= 0 and ray.x + ray.y > 0 }
@@ -11,11 +11,6 @@ spec fn is_ray(ray: Ray) -> Bool { ray.x >= 0 and ray.y >= 0 and ray.x + ray.y >
 spec fn is_past(x: Int, y: Int, ray: Ray) -> Bool {
   opaque
   if ray.x == 0 { x == 0 } else { ray.y * x < y * ray.x }
-}
-
-proof fn ray_separates_edges(a: Ray, b: Ray, ray: Ray) {
-  require is_ray(a), is_ray(b), is_ray(ray)
-  claim if not is_past(a.x, a.y, ray) and is_past(b.x, b.y, ray) { a.y * b.x < b.y * a.x }
 }
 
 spec fn Wedge.begins_past(self, ray: Ray) -> Bool { is_past(@first.x, @first.y, ray) }

@@ -4,11 +4,6 @@ part of images
 
 spec fn is_unit(ray: Ray) -> Bool { is_ray(ray) and ray.x <= 1 and ray.y <= 1 }
 
-proof fn past_a_unit_ray(x: Int, y: Int, ray: Ray) {
-  require is_unit(ray)
-  claim is_past(x, y, ray) == if ray.x == 0 { x == 0 } else if ray.y == 0 { y > 0 } else { x < y }
-}
-
 // What `View.hits` comes to for such a ray.
 spec fn View.crosses(self, wall: Wall, ray: Ray) -> Bool {
   near_x = max(@near_x(wall), @start_x)
@@ -39,17 +34,7 @@ proof fn first_hit_is_nearest(walls: [Wall], view: View, ray: Ray) {
     }
   }
 
-  if walls.last() is some(wall) {
-    first_hit_is_nearest(walls[..walls.size - 1], view, ray)
-    past_a_unit_ray(view.far_x(wall), max(view.near_y(wall), view.start_y), ray)
-    past_a_unit_ray(max(view.near_x(wall), view.start_x), view.far_y(wall), ray)
-    prove view.hits(wall, ray) == view.crosses(wall, ray)
-    if view.first_hit(walls[..walls.size - 1], ray) is some(end) and view.crosses(wall, ray) {
-      past_a_unit_ray(view.line(wall).distance, end.distance, ray)
-      past_a_unit_ray(end.distance, view.line(wall).distance, ray)
-      prove is_sooner(view.line(wall), end, ray) == (view.line(wall).rank() < end.rank())
-    }
-  }
+  if walls.last() is some(wall) { first_hit_is_nearest(walls[..walls.size - 1], view, ray) }
 }
 
 // Whether the ray is at that point after that many steps, and on that heading.
@@ -120,15 +105,7 @@ proof fn bounces_off_one_wall(
   claim view.first_hit(walls, ray) == line
   claim view.mirrored(line).begins(walls, next, ray, line.distance)
 
-  prove any wall in walls { view.crosses(wall, ray) and view.line(wall) == line } by {
-    cases line.is_vertical
-  }
-
-  prove every wall in walls {
-    if view.crosses(wall, ray) { view.line(wall).rank() >= line.rank() }
-  }
-
-  prove view.mirrored(line).is_clear(walls, ray, line.distance + 1)
+  prove any wall in walls { view.crosses(wall, ray) and view.line(wall) == line }
 
   first_hit_is_nearest(walls, view, ray)
 }
@@ -149,15 +126,9 @@ proof fn bounces_in_a_corner(
   side = Line { is_vertical: true, distance: steps }
   between = view.mirrored(floor)
   prove ray.x == 1 and ray.y == 1
-  prove view.first_hit(walls, ray) == floor by {
-    prove any wall in walls { view.crosses(wall, ray) and view.line(wall) == floor }
-    first_hit_is_nearest(walls, view, ray)
-  }
+  prove view.first_hit(walls, ray) == floor by { first_hit_is_nearest(walls, view, ray) }
 
-  prove between.first_hit(walls, ray) == side by {
-    prove any wall in walls { between.crosses(wall, ray) and between.line(wall) == side }
-    first_hit_is_nearest(walls, between, ray)
-  }
+  prove between.first_hit(walls, ray) == side by { first_hit_is_nearest(walls, between, ray) }
 
   prove between.mirrored(side).begins(walls, next, ray, steps)
 }

@@ -67,11 +67,6 @@ pub spec fn are_right(tables: [Table], scene: Scene, timing: Timing, max_bounces
   }
 }
 
-proof fn same_rule_same_echoes(a: Hearing, b: Hearing, heard: [Echo]) {
-  require identical(a, b), a.is_exactly(heard)
-  claim b.is_exactly(heard)
-}
-
 pub spec fn Table.delays_from(self, source: Int) -> [Int] {
   @rows.filter(row => row.source == source).map(row => row.delay)
 }
@@ -98,14 +93,6 @@ proof fn listed_rows_have_the_delays(table: Table, start: Int, source: Int, hear
   claim table.delays_from(source) == delays_of(heard)
 
   end = start + heard.size
-  own = table.rows[start..end]
-  prove every i in 0..heard.size { own[i].source == source and own[i].delay == heard[i].delay } by {
-    prove table.shows(start + i, source, heard[i])
-  }
-
-  prove table.rows == table.rows[..start] + own + table.rows[end..]
   prove table.rows[..start].filter(row => row.source == source).is_empty()
   prove table.rows[end..].filter(row => row.source == source).is_empty()
-  prove own.filter(row => row.source == source) == own
-  prove table.rows.filter(row => row.source == source) == own
 }

@@ -64,9 +64,6 @@ proof fn stretching_keeps_a_hit(
   prove max(wide.near_x(long), wide.start_x) == near_x * stretch.x
   prove max(wide.near_y(long), wide.start_y) == near_y * stretch.y
   prove (wide.far_x(long) > wide.start_x) == (view.far_x(wall) > view.start_x)
-  prove (wide.far_y(long) > wide.start_y) == (view.far_y(wall) > view.start_y)
-  stretching_keeps_sides(stretch, ray, unit, view.far_x(wall), near_y)
-  stretching_keeps_sides(stretch, ray, unit, near_x, view.far_y(wall))
 }
 
 proof fn stretching_keeps_the_first_hit(
@@ -90,7 +87,6 @@ proof fn stretching_keeps_the_first_hit(
       prove is_sooner(line.stretched(stretch), end.stretched(stretch), unit)
           == is_sooner(line, end, ray) by {
         stretching_keeps_sides(stretch, ray, unit, line.distance, end.distance)
-        stretching_keeps_sides(stretch, ray, unit, end.distance, line.distance)
       }
     }
   }
@@ -175,7 +171,6 @@ proof fn ray_takes_the_route(
   prove rays.length(legs) > 0
   prove straightens(stretch, ray, unit)
   prove ray.x * stretch.x == if ray.x > 0 { steps + last.steps } else { 0 }
-  prove ray.y * stretch.y == if ray.y > 0 { steps + last.steps } else { 0 }
   prove first.stretched(stretch) == View.around(legs[0].start, legs[0].heading)
   ray_takes_the_path(long, legs, unit)
   stretching_keeps_bounces(stretch, ray, unit, first, walls, long, rays.bounce_count(legs))
