@@ -56,6 +56,25 @@ pub fn Arms.rebound(self, arriving: Heading) -> Heading? {
     (@west or (arriving.x < 0 and leaving.x > 0)) and (@east or (arriving.x > 0 and leaving.x < 0))
   }
 
+  // It does go on from the flat face of a wall, and from inside a corner. Without these, a rule
+  // that stopped every path would meet the claims, and leave no echo to be missed.
+  claim if @north
+      and @south
+      and ((arriving.x > 0 and not @west) or (arriving.x < 0 and not @east)) {
+    result is some(leaving) and leaving.x == -arriving.x and leaving.y == arriving.y
+  }
+
+  claim if @east
+      and @west
+      and ((arriving.y > 0 and not @south) or (arriving.y < 0 and not @north)) {
+    result is some(leaving) and leaving.x == arriving.x and leaving.y == -arriving.y
+  }
+
+  claim if ((arriving.x > 0 and @west) or (arriving.x < 0 and @east))
+      and ((arriving.y > 0 and @south) or (arriving.y < 0 and @north)) {
+    result is some(leaving) and leaving.x == -arriving.x and leaving.y == -arriving.y
+  }
+
   is_behind_x = @leads_along_x(-arriving.x)
   is_behind_y = @leads_along_y(-arriving.y)
   if is_behind_x and is_behind_y { return arriving.opposite() }

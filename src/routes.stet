@@ -16,6 +16,9 @@ pub type Span = Int where -20_000_000 <= it <= 20_000_000
 pub data Stretch { x: Int, y: Int } where x > 0 and y > 0
 
 pub fn Stretch.of(offset: Offset) -> Stretch {
+  // `is_route` calls this too, and would rule out a real path if it didn't become a diagonal.
+  claim offset.x == 0 or offset.y == 0 or offset.x.abs() * result.x == offset.y.abs() * result.y
+
   Stretch { x: max(offset.y.abs(), 1), y: max(offset.x.abs(), 1) }
 }
 
