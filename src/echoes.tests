@@ -22,6 +22,12 @@ test "one wall makes one echo" {
     == ["6000 from 270 x1.000000", "10000 from 217 x0.750000 (3.000, 0.000)"]
 }
 
+test "a place that's halfway between thousandths is rounded away from zero" {
+  side = each(1, -1)
+  echo = heard([wall(-9, 0, 9, 0)], at(0, 1), at(side, 15), 1)[1]
+  expect echo.bounces[0].x.units == side * 63  // 1/16
+}
+
 test "sound gets around a screen by the wall beyond it" {
   walls = [wall(-9, 0, 9, 0), wall(3, 1, 3, 9)]
   expect describe(heard(walls, at(0, 4), at(6, 4), 3))

@@ -55,6 +55,24 @@ test "listeners with identical tables are flagged" with scenarios {
   })
 }
 
+test "every group is flagged whole, in both reports" with scenarios {
+  input = cliff + "\nlistener mine 1 -4\nlistener bench 6 4\nlistener well 2 -4"
+  with_tool(() => {
+    expect run_command("", input: input).stdout.ends_with(
+      "\n\nidentical tables: path bench\nidentical tables (all silent): cave mine well\n"
+    )
+    expect run_command("--json", input: input).stdout.lines().last()
+      == `"identical":[["path","bench"],["cave","mine","well"]]}`
+  })
+}
+
+test "the JSON has the settings that were asked for" with scenarios {
+  with_tool(() => {
+    expect run_command("cliff --json --rate 44100 --speed 171.5 -b 8").stdout
+      .starts_with(`{"settings":{"step":3.430,"speed":171.500,"rate":44100,"bounces":8},`)
+  })
+}
+
 test "prints the same as JSON" with scenarios {
   expected = [
     `{"settings":{"step":3.430,"speed":343.000,"rate":48000,"bounces":3},`,
