@@ -69,6 +69,16 @@ pub fn trace(walls: [Wall], from: Point, to: Point, offset: Offset) -> List<Leg>
 
   stretch = Stretch.of(offset)
   heading = Heading { x: offset.x.sign(), y: offset.y.sign() }
+
+  // Any route sets out on this heading, and has this many steps.
+  prove every path: [Leg] {
+    if is_route(walls, path, from, to, offset) {
+      path[0].heading == heading and rays.length(path) == stretch.x * stretch.y
+    }
+  } by {
+    prove rays.length(path) > 0
+  }
+
   legs = try rays.follow(stretch.walls(walls), stretch.point(from), heading, stretch.x * stretch.y)
   if legs[legs.size - 1].end() == stretch.point(to) { legs } else { none }
 }
