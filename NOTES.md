@@ -14,7 +14,7 @@
 1. Every echo bounces on real stretches of wall, and passes through none.
 2. A path that hits a corner exactly is handled the same way in both directions.
 3. Swapping source and listener preserves every delay, in whole audio samples.
-4. No echo is missing, and none is listed twice.
+4. No echo is missing, none is listed twice, and none has more bounces than were asked for.
 5. A delay is the path's true travel time, rounded to the nearest sample.
 6. Listening points are flagged exactly when their tables are identical.
 
@@ -26,6 +26,7 @@
 - A wall with an absorption of 1 still blocks sound, and an echo off it isn't listed. Any other
   energy is rounded up to a millionth, so it's never 0.
 - Half a sample rounds up. Echoes that arrive in the same sample stay separate rows.
+- A bounce's place is rounded to the nearest thousandth of a step, and a half away from zero.
 - A table's rows are in order of source, as the scene lists them, then delay, direction and energy.
 - Listening points that hear nothing have identical tables, and are flagged. `--paths` doesn't
   change which are flagged.

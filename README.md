@@ -48,24 +48,37 @@ Coordinates are whole numbers from -1000000 to 1000000. x grows to the east, and
 A path that hits an inside corner exactly comes straight back, as one echo off two walls. One that
 hits an outside corner or the free end of a wall exactly is dropped.
 
-The exit code is 0 even if tables are flagged, 1 for a mistake in the scene, and 2 for a bad option
-or an unreadable file. A level of 1,024 walls, 20 sources and 10,000 listeners takes about 2 seconds,
-or 15 with 8 bounces. The tables are held in memory, at about 60 bytes a row without `--paths`.
+The exit code is 0 even if tables are flagged, 1 for a mistake in the scene, 2 for a bad option or
+an unreadable file, and 3 if the output couldn't be written. A level of 1,024 walls, 20 sources and
+10,000 listeners takes about 2 seconds, or 15 with 8 bounces. The tables are held in memory, at about
+60 bytes a row without `--paths`.
 
 ## What's proved, and what's tested
-Paths and delays are worked out in whole numbers, with no tolerances. These are proved:
-- Every echo that's found for a source and a listener bounces on real stretches of wall, and passes
-  through none.
-- A corner does the same to a path in both directions.
-- A path that the tracer accepts is accepted with source and listener swapped, and has the same delay.
-- An echo's delay is its travel time, rounded to the nearest sample.
-- Listening points are grouped exactly when their tables have the same rows.
+Paths and delays are worked out in whole numbers, with no tolerances. Call a path *audible* if it
+bounces on real stretches of wall, passes through none, has no more bounces than were asked for, and
+has none off a wall that absorbs everything. src/hearing.stet states this rule.
+
+These are proved of the tables that main hands to either report:
+- A listener's table has one row for each audible path from each source, and no other row.
+- A row's delay is that path's travel time, rounded to the nearest sample. Its energy is above 0,
+  and at most 1.
+- Swapping source and listener gives the same list of delays.
+- A corner does the same to a path in both directions. The flat face of a wall always reflects it,
+  and an inside corner always sends it back.
+- Rows are in order of source, delay, direction and energy. If paths are kept, each is beside its
+  own echo's row, and has as many bounces as the real path.
+
+It's also proved that listening points are grouped exactly when their tables have the same rows, and
+that no scene is accepted with a source or a listener on a wall.
+
+The proofs start at the scene that was read, and stop before anything is printed. They cover runs
+that finish, and don't rule out a panic. These are checked at run time:
+- Overflow. Tests at the limits of the grid don't reach it.
+- The number of an echo's bounces. The mirroring is proved to miss no path, but not to propose only
+  good ones, so each is traced and its bounces are counted.
 
 These are only tested:
-- That the mirroring offers the tracer every real path, once, up to the number of bounces. So it's
-  also only tested that the *whole list* of delays survives a swap. The tests compare with a plain
-  model on random floor plans, and with the known count of echoes in an empty room.
-- Directions, energies, the places of bounces, reading the scene, copying echoes into sorted
-  tables, and printing them.
-
-Overflow is checked at run time, and tests at the limits of the grid don't reach it.
+- Directions, the exact energies, that a swap keeps the energies, and the places and order of an
+  echo's bounces. The tests compare with a plain model on random floor plans.
+- Reading the scene and the options, and that a good scene is accepted.
+- Printing the tables and the groups, as text or JSON.
