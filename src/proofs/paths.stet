@@ -105,6 +105,7 @@ proof fn bounces_off_one_wall(
   claim view.first_hit(walls, ray) == line
   claim view.mirrored(line).begins(walls, next, ray, line.distance)
 
+  // A wall that turns the path is in the ray's way too.
   prove any wall in walls { view.crosses(wall, ray) and view.line(wall) == line }
 
   first_hit_is_nearest(walls, view, ray)
@@ -130,6 +131,7 @@ proof fn bounces_in_a_corner(
 
   prove between.first_hit(walls, ray) == side by { first_hit_is_nearest(walls, between, ray) }
 
+  // After both walls, the ray is back on the path.
   prove between.mirrored(side).begins(walls, next, ray, steps)
 }
 
