@@ -57,6 +57,32 @@ test "a point is refused on any of the walls, and accepted beside them" {
   }
 }
 
+type Coordinate = Int where -1_000_000 <= it <= 1_000_000
+type Name = bell | door | drum | gate | well  // With so few, a name is often used twice.
+data Entry { is_source: Bool, name: Name, x: Coordinate, y: Coordinate }
+
+test "places are read in order, and a name is refused just if its kind has it already" (
+  entries: List<Entry>,
+) {
+  var text = "source first 0 0\nlistener first 0 0"
+  var sources = List<Place>(), listeners = List<Place>()
+  for entry in entries {
+    kind = if entry.is_source { "source" } else { "listener" }
+    longer = "{text}\n{kind} {entry.name.name} {entry.x} {entry.y}"
+    line_number = longer.lines().size
+    edit places = if entry.is_source { sources } else { listeners }
+    if places.any(place => place.name == entry.name.name) {
+      expect parse(longer) fails Invalid { problem: :name_taken, .. }
+    } else {
+      places.push(Place { name: entry.name.name, point: at(entry.x, entry.y), line_number })
+      text = longer
+    }
+  }
+
+  expect parse(text).sources[1..] == sources
+  expect parse(text).listeners[1..] == listeners
+}
+
 expect parse("step 1\nstep 1") fails Invalid { problem: :second_step, line_number: 2 }
 expect parse("") fails Invalid { problem: :no_source, line_number: none }
 expect parse("source a 0 0") fails Invalid { problem: :no_listener, line_number: none }
