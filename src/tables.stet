@@ -82,7 +82,7 @@ pub fn build(
 // Returns each set of two or more tables that have the same rows, as positions in `tables`.
 pub fn identical_groups(tables: [Table]) -> List<List<Int>> {
   claim every group in result {
-    group.size > 1 and group[0] != group[1] and every i in group {
+    group.size > 1 and group.all_distinct(i => i) and every i in group {
       0 <= i < tables.size and tables[i].rows == tables[group[0]].rows
     }
   }
@@ -95,11 +95,14 @@ pub fn identical_groups(tables: [Table]) -> List<List<Int>> {
     }
   }
 
+  // A set isn't listed twice, or in pieces.
+  claim result.all_distinct(group => tables[group[0]].rows)
+
   var groups = Map<List<Row>, List<Int>>()
   for at, table in tables {
     invariant every rows, group in groups {
       group.size > 0
-        and (group.size == 1 or group[0] != group[1])
+        and group.all_distinct(i => i)
         and (every i in group { 0 <= i < at and tables[i].rows == rows })
     }
 
