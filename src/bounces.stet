@@ -30,9 +30,80 @@ pub spec fn is_absorbed(walls: [Wall], legs: [Leg], offset: Offset) -> Bool {
   }
 }
 
+// Whether the position is within half a thousandth of `coordinate / times`.
+spec fn is_near(position: Position, coordinate: Int, times: Int) -> Bool {
+  opaque
+  -times <= 2 * (position.units * times - 1000 * coordinate) <= times
+}
+
+// Whether that's the most that any of the vertical, or horizontal, walls of this turn absorbs.
+spec fn is_most_at(
+  absorption: Absorption,
+  walls: [Wall],
+  arriving: Heading,
+  leg: Leg,
+  is_vertical: Bool,
+) -> Bool {
+  (any wall in walls {
+    wall.is_vertical() == is_vertical
+      and turns(wall, arriving, leg)
+      and wall.absorption == absorption
+  })
+    and every wall in walls {
+      if wall.is_vertical() == is_vertical and turns(wall, arriving, leg) {
+        wall.absorption <= absorption
+      }
+    }
+}
+
+// Whether the bounce has this turn's place, and the absorption of its vertical or horizontal wall.
+spec fn Bounce.is_at(
+  self,
+  walls: [Wall],
+  stretch: Stretch,
+  arriving: Heading,
+  leg: Leg,
+  is_vertical: Bool,
+) -> Bool {
+  opaque
+  is_near(@x, leg.start.x, stretch.x)
+    and is_near(@y, leg.start.y, stretch.y)
+    and is_most_at(@absorption, walls, arriving, leg, is_vertical)
+}
+
+// Whether the list has the turn onto leg `i`, right after the turns that are nearer the source.
+spec fn lists_turn(
+  bounces: [Bounce],
+  walls: [Wall],
+  stretch: Stretch,
+  legs: [Leg],
+  i: Int,
+) -> Bool {
+  require 1 <= i < legs.size
+
+  arriving = legs[i - 1].heading
+  turns_x = arriving.x != legs[i].heading.x
+  turns_y = arriving.y != legs[i].heading.y
+  at = rays.bounce_count(legs) - rays.bounce_count(legs[..=i])
+  (not turns_x
+      or (bounces.get(at) is some(first)
+        and first.is_at(walls, stretch, arriving, legs[i], is_vertical: true)))
+    and (not turns_y
+      or (bounces.get(at + Int(turns_x)) is some(last)
+        and last.is_at(walls, stretch, arriving, legs[i], is_vertical: false)))
+}
+
+// Whether the list has each of the path's bounces, in the order that the sound makes them.
+pub spec fn are_along(bounces: [Bounce], walls: [Wall], legs: [Leg], offset: Offset) -> Bool {
+  opaque
+  stretch = Stretch.of(offset)
+  every i in 1..legs.size { lists_turn(bounces, stretch.walls(walls), stretch, legs, i) }
+}
+
 // Lists the bounces in the order that the sound makes them. An inside corner is two at one place.
 pub fn along(walls: [Wall], legs: [Leg], offset: Offset) -> List<Bounce> {
   claim result.size == rays.bounce_count(legs)
+  claim are_along(result, walls, legs, offset)
   claim is_absorbed(walls, legs, offset) == any bounce in result { bounce.absorption == 1 }
 
   stretch = Stretch.of(offset)
@@ -42,6 +113,7 @@ pub fn along(walls: [Wall], legs: [Leg], offset: Offset) -> List<Bounce> {
     invariant bounces.size + rays.bounce_count(legs.first_items(i)) == rays.bounce_count(legs)
     invariant (any bounce in bounces { bounce.absorption == 1 })
       == any j in max(i, 1)..legs.size { is_absorbed_at(stretched, legs[j - 1].heading, legs[j]) }
+    invariant every j in max(i, 1)..legs.size { lists_turn(bounces, stretched, stretch, legs, j) }
 
     before = legs[i - 1].heading
     after = legs[i].heading
@@ -69,10 +141,7 @@ pub fn along(walls: [Wall], legs: [Leg], offset: Offset) -> List<Bounce> {
 }
 
 fn unstretched(coordinate: Int, times: Int) -> Position {
-  // It's within half a thousandth of `coordinate / times`.
-  claim if times > 0 {
-    -times <= 2 * (result.units * times - 1000 * coordinate) <= times
-  }
+  claim if times > 0 { is_near(result, coordinate, times) }
 
   Position.from_ratio(coordinate, times, :half_up) else panic("a bounce is on the grid")
 }
