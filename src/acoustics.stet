@@ -70,15 +70,31 @@ pub const max_bounces = 8
 pub type Bounces = Int where 0 <= it <= max_bounces
 pub type Energy = Decimal(6)
 
+// The exact share of the energy that's left, as a numerator and a denominator.
+spec fn share_after(absorptions: [Absorption]) -> (Int, Int) {
+  last = absorptions.last() else return (1, 1)
+  (left, whole) = share_after(absorptions[..absorptions.size - 1])
+  (left * (100 - last.units), whole * 100)
+}
+
+// Whether the energy is that share, rounded up to a millionth.
+pub spec fn is_energy_after(energy: Energy, absorptions: [Absorption]) -> Bool {
+  opaque
+  (left, whole) = share_after(absorptions)
+  (energy.units - 1) * whole < left * 1_000_000 <= energy.units * whole
+}
+
 // The share of the energy that's left after a bounce at each of these. It's rounded up, so that
 // only a wall that absorbs everything leaves 0.
 pub fn energy_after(absorptions: [Absorption]) -> Energy {
   require absorptions.size <= max_bounces
+  claim is_energy_after(result, absorptions)
   claim 0 <= result <= 1
   claim (result == 0) == any absorption in absorptions { absorption == 1 }
 
   var left = 1, whole = 1
   for at, absorption in absorptions {
+    invariant share_after(absorptions[..at]) == (left, whole)
     invariant 0 <= left <= whole and whole > 0
     invariant (left == 0) == any earlier in absorptions[..at] { earlier == 1 }
 
