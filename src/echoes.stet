@@ -68,14 +68,12 @@ fn Sound.echo_from(self, listener: Point, offset: Offset) -> Echo? {
 // same are in the same order.
 pub fn Sound.heard_at(self, listener: Point) -> List<Echo> {
   claim @hearing_at(listener).is_exactly(result)
-  claim every echo in result { echo.direction == acoustics.direction(echo.offset) }
 
   spec rule = @hearing_at(listener)
   seen = @images.seen_from(listener)
   var echoes = List<Echo>()
   for image in seen {
     invariant every echo in echoes { rule.is_real(echo) }
-    invariant every echo in echoes { echo.direction == acoustics.direction(echo.offset) }
     invariant echoes.all_distinct(echo => echo.offset)
     invariant every echo in echoes {
       any done in seen { not _rest.has(done) and is_at(done, listener, echo.offset) }

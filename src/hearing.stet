@@ -25,11 +25,13 @@ pub spec fn Hearing.is_audible(self, legs: [Leg], offset: Offset) -> Bool {
     and not bounces.is_absorbed(@walls, legs, offset)
 }
 
-// Whether the echo has an audible path, and that path's delay, bounces and energy.
+// Whether the echo has an audible path, and that path's delay, direction, bounces and energy.
 pub spec fn Hearing.is_real(self, echo: Echo) -> Bool {
   routes.trace(@walls, @listener, @source, echo.offset) is some(legs)
     and @is_audible(legs, echo.offset)
     and echo.delay == @timing.delay(echo.offset)
+    and acoustics.direction(echo.offset) returns _
+    and echo.direction == acoustics.direction(echo.offset)
     and echo.bounces.size == rays.bounce_count(legs)
     and bounces.are_along(echo.bounces, @walls, legs, echo.offset)
     and acoustics.is_energy_after(echo.energy, echo.bounces.map(bounce => bounce.absorption))
