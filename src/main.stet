@@ -36,6 +36,7 @@ spec fn are_as_asked(found: [tables.Table], plan: scene.Scene) -> Bool {
   any cli.read<Options>(_, _, _, _, _) returned options {
     timing = Timing { step: plan.step, speed: options.speed, rate: options.rate }
     tables.are_right(found, plan, timing, options.bounces)
+      and every table in found { (table.paths is not none) == options.paths }
   }
 }
 
