@@ -60,16 +60,16 @@ has none off a wall that absorbs everything. src/hearing.stet states this rule.
 
 These are proved of the tables that main hands to either report:
 - A listener's table has one row for each audible path from each source, and no other row.
-- A row's delay is that path's travel time, rounded to the nearest sample. Its energy is above 0,
-  and at most 1.
+- A row's delay is that path's travel time, rounded to the nearest sample. Its energy is what that
+  path's walls leave, rounded up to a millionth. Its direction is worked out from the same path.
 - Swapping source and listener gives the same list of delays.
 - A corner does the same to a path in both directions. The flat face of a wall always reflects it,
   and an inside corner always sends it back.
-- Rows are in order of source, delay, direction and energy. If paths are kept, each is beside its
-  own echo's row, and has as many bounces as the real path.
+- Rows are in order of source, delay, direction and energy. With `--paths`, each row has its own
+  path's bounces, in order from the source, and placed to the nearest thousandth of a step.
 
-It's also proved that listening points are grouped exactly when their tables have the same rows, and
-that no scene is accepted with a source or a listener on a wall.
+It's also proved that listening points are grouped exactly when their tables have the same rows, with
+none named twice, and that no scene is accepted with a source or a listener on a wall.
 
 The proofs start at the scene that was read, and stop before anything is printed. They cover runs
 that finish, and don't rule out a panic. These are checked at run time:
@@ -78,7 +78,8 @@ that finish, and don't rule out a panic. These are checked at run time:
   good ones, so each is traced and its bounces are counted.
 
 These are only tested:
-- Directions, the exact energies, that a swap keeps the energies, and the places and order of an
-  echo's bounces. The tests compare with a plain model on random floor plans.
+- Turning a path's direction into degrees, which uses floating point. The tests compare with a plain
+  model on random floor plans.
+- That a swap keeps the energies.
 - Reading the scene and the options, and that a good scene is accepted.
-- Printing the tables and the groups, as text or JSON.
+- Printing the tables and the groups, as text or JSON. Both are read back on random scenes.
