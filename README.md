@@ -49,9 +49,12 @@ A path that hits an inside corner exactly comes straight back, as one echo off t
 hits an outside corner or the free end of a wall exactly is dropped.
 
 The exit code is 0 even if tables are flagged, 1 for a mistake in the scene, 2 for a bad option or
-an unreadable file, and 3 if the output couldn't be written. A level of 1,024 walls, 20 sources and
-10,000 listeners takes about 2 seconds, or 15 with 8 bounces. The tables are held in memory, at about
-60 bytes a row without `--paths`.
+an unreadable file, and 3 if the output couldn't be written. It's 141 if a pipe's reader goes away.
+
+The time grows with the number of walls times the number of echoes. With about 1,000 walls, 20
+sources and 10,000 listeners, a level of small rooms takes about 2 seconds, or 15 with 8 bounces. An
+open hall of pillars has far more echoes, and takes about 30 seconds, or several minutes. The tables
+are held in memory, at 70 to 100 bytes a row without `--paths`.
 
 ## What's proved, and what's tested
 Paths and delays are worked out in whole numbers, with no tolerances. Call a path *audible* if it
