@@ -5,6 +5,10 @@
   agree. Here it does what the paths just to its left and right both do, and it's dropped if they
   differ. So an inside corner sends it straight back, as one echo off two walls, and an outside
   corner or the free end of a wall stops it, even if it only grazes the tip.
+- **Should a sound that only grazes a wall be heard?** Here it isn't, even the direct sound, and on
+  a grid that leaves lines of silence. With just `wall 4 0 6 0 0` and a source at (0, 0), a listener
+  at (10, 0) hears nothing, though those at (10, 1) and (10, -1) hear it in full. The alternative is
+  to let a path go by if it touches a wall's tip, or runs along it, without crossing it.
 - **When are two tables identical?** Here, when they have the same rows as printed: source, delay,
   direction and energy. Tables that a player could hardly tell apart, such as two that differ by
   one sample, aren't flagged.
@@ -31,6 +35,7 @@
 - Listening points that hear nothing have identical tables, and are flagged. `--paths` doesn't
   change which are flagged.
 - A source or a listener on a wall is refused, as is a scene with no source or no listener.
+- A scene's lines end with LF or CR LF. A CR alone is a space, so it doesn't end a comment.
 - A name is one word. No two sources share one, nor two listeners, but a source and a listener may.
 - The limits on coordinates, the step, the rate (768,000) and the speed (1 to 10,000) are there to
   keep the arithmetic exact. A number with too many decimal places is refused, and not rounded.
