@@ -51,6 +51,7 @@ pub fn build(
   empty = Table { rows: [], paths: if keeps_paths { [] } else { none } }
   var tables = List.filled(scene.listeners.size, empty)
   for source, place in scene.sources {
+    // Every table is right for the sources so far.
     invariant every j in 0..tables.size {
       every done in 0..source {
         tables[j].follows(
