@@ -1,18 +1,7 @@
 # Notes
 
 ## Open questions
-- **What should a path do when it hits a corner exactly?** SPEC.md only asks that both directions
-  agree. Here it does what the paths just to its left and right both do, and it's dropped if they
-  differ. So an inside corner sends it straight back, as one echo off two walls, and an outside
-  corner or the free end of a wall stops it, even if it only grazes the tip.
-- **Should a sound that only grazes a wall be heard?** Here it isn't, even the direct sound, and on
-  a grid that leaves lines of silence. With just `wall 4 0 6 0 0` and a source at (0, 0), a listener
-  at (10, 0) hears nothing, though those at (10, 1) and (10, -1) hear it in full. The alternative is
-  to let a path go by if it touches a wall's tip, or runs along it, without crossing it.
-- **When are two tables identical?** Here, when they have the same rows as printed: source, delay,
-  direction and energy. Tables that a player could hardly tell apart, such as two that differ by
-  one sample, aren't flagged.
-- **How many is "a few walls"?** Here it's 3 unless the user asks for another number, up to 8.
+None.
 
 ## Rules that must always hold
 1. Every echo bounces on real stretches of wall, and passes through none.
@@ -20,13 +9,22 @@
 3. Swapping source and listener preserves every delay, in whole audio samples.
 4. No echo is missing, none is listed twice, and none has more bounces than were asked for.
 5. A delay is the path's true travel time, rounded to the nearest sample.
-6. Listening points are flagged exactly when their tables are identical.
+6. Listening points are flagged as identical exactly when their tables have the same rows as
+   printed: source, delay, direction and energy.
+7. A clap's rows at a point are exactly those of a source placed there.
+8. An area's point hears exactly what a listener written there would.
+9. With `--alike`, two points that take part are listed exactly when their tables are alike,
+   whichever comes first.
+10. A scene and options that an earlier version accepted print what they did.
 
 ## Other rules
 - Walls have no thickness, and reflect on both sides. Sound doesn't go through or bend around them.
 - Walls may cross, overlap and meet end to end. Where a bounce is on several that lie along one
   line, the most absorbent counts. In an inside corner, only the walls of that corner count.
-- A path that would run along a wall's own line, and into it, is dropped.
+- At a corner, a path does what the paths just to its left and right both do, and it's dropped if
+  they differ.
+- A path that only grazes a wall is dropped, even the direct sound. That's one that touches a wall's
+  tip, or would run along a wall's own line and into it.
 - A wall with an absorption of 1 still blocks sound, and an echo off it isn't listed. Any other
   energy is rounded up to a millionth, so it's never 0.
 - Half a sample rounds up. Echoes that arrive in the same sample stay separate rows.
@@ -37,5 +35,8 @@
 - A source or a listener on a wall is refused, as is a scene with no source or no listener.
 - A scene's lines end with LF or CR LF. A CR alone is a space, so it doesn't end a comment.
 - A name is one word. No two sources share one, nor two listeners, but a source and a listener may.
+- An area's point that's skipped for being on a wall takes no name, so it clashes with none.
+- Only one mistake is reported. Those that depend on the walls (an area with no point left, a clash
+  with the name of an area's point, a place on a wall) are looked for after every line is read.
 - The limits on coordinates, the step, the rate (768,000) and the speed (1 to 10,000) are there to
   keep the arithmetic exact. A number with too many decimal places is refused, and not rounded.
