@@ -14,6 +14,7 @@ import ./text_report
 //     step METERS
 //     wall X1 Y1 X2 Y2 ABSORPTION
 //     source NAME X Y
+//     clap NAME (a source that each listening point hears from its own place)
 //     listener NAME X Y
 data Options {
   file: cli.FileOrDash?,            // the scene, or else standard input

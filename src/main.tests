@@ -284,7 +284,7 @@ test "a mistake in the scene exits with 1, and any other with 2" with scenarios 
   with_tool(() => {
     expect run_command("", input: "\ndoor 1 2") == CommandResult {
       exit_code: 1,
-      stderr: "echoes: line 2: expected step, wall, source or listener\n",
+      stderr: "echoes: line 2: expected step, wall, source, clap or listener\n",
     }
 
     expect run_command("x")

@@ -7,14 +7,19 @@ const max_coordinate = 1_000_000
 
 pub data Place { name: Text, point: Point, line_number: Int }
 
+// A clap has no point of its own: each listener hears it from where that listener is.
+pub data Source { name: Text, point: Point?, line_number: Int }
+
 pub type Scene {
   pub readonly step: Meters,
   pub readonly walls: List<Wall>,
-  pub readonly sources: List<Place>,
+  pub readonly sources: List<Source>,
   pub readonly listeners: List<Place>,
 }
   // No source or listener is on any wall.
-  claim every place in @sources { is_off_walls(@walls, place.point) }
+  claim every source in @sources {
+    if source.point is some(point) { is_off_walls(@walls, point) }
+  }
   claim every place in @listeners { is_off_walls(@walls, place.point) }
 
 spec fn is_off_walls(walls: [Wall], point: Point) -> Bool {
@@ -25,13 +30,14 @@ spec fn is_off_walls(walls: [Wall], point: Point) -> Bool {
 
 pub table Problem | message: Str {
   not_utf8        | "this isn't UTF-8 text"
-  unknown_word    | "expected step, wall, source or listener"
+  unknown_word    | "expected step, wall, source, clap or listener"
   bad_step        | "expected step METERS, from 0.001 to 100, with at most 3 decimal places"
   second_step     | "the step was already given"
   bad_wall        | "expected wall X1 Y1 X2 Y2 ABSORPTION"
   bad_absorption  | "an absorption is from 0 to 1, with at most 2 decimal places"
   crooked_wall    | "a wall must be horizontal or vertical, with two different ends"
   bad_place       | "expected a one-word name, and then X Y"
+  bad_clap        | "expected clap NAME, with a one-word name"
   bad_coordinate  | "a coordinate is a whole number from -1000000 to 1000000"
   bad_name        | "a name can't have control characters"
   name_taken      | "that name is already in use"
@@ -50,7 +56,7 @@ pub fn Invalid.message(self) -> Text {
 data Draft {
   step: Meters? = none,
   walls: List<Wall> = [],
-  sources: Map<Text, Place> = Map(),
+  sources: Map<Text, Source> = Map(),
   listeners: Map<Text, Place> = Map(),
 }
 
@@ -65,13 +71,17 @@ pub fn parse(input: [u8]) -> Scene {
   if draft.listeners.is_empty() { fail Invalid { problem: :no_listener, line_number: none } }
   sources = draft.sources.values()
   listeners = draft.listeners.values()
-  for place in sources + listeners {
-    if draft.walls.any(wall => wall.touches(place.point)) {
-      fail Invalid { problem: :on_wall, line_number: place.line_number }
-    }
+  for source in sources {
+    if source.point is some(point) { check_off_walls(draft.walls, point, source.line_number) }
   }
 
+  for place in listeners { check_off_walls(draft.walls, place.point, place.line_number) }
+
   Scene { step: draft.step else 1, walls: draft.walls, sources, listeners }
+}
+
+fn check_off_walls(walls: [Wall], point: Point, line_number: Int) {
+  if walls.any(wall => wall.touches(point)) { fail Invalid { problem: :on_wall, line_number } }
 }
 
 fn Draft.add_line(edit self, line: [u8], line_number: Int) {
@@ -87,8 +97,21 @@ fn Draft.add_line(edit self, line: [u8], line_number: Int) {
       @step = Meters.of(meters) else fail Problem.bad_step
     }
     "wall" => @walls.push(parse_wall(words[1..]))
-    "source" => add_place(edit @sources, words[1..], line_number)
-    "listener" => add_place(edit @listeners, words[1..], line_number)
+    "source" => {
+      [_, name, x, y] = words else fail Problem.bad_place
+      check_new_name(@sources, name)
+      @sources[name] = Source { name, point: parse_point(x, y), line_number }
+    }
+    "clap" => {
+      [_, name] = words else fail Problem.bad_clap
+      check_new_name(@sources, name)
+      @sources[name] = Source { name, point: none, line_number }
+    }
+    "listener" => {
+      [_, name, x, y] = words else fail Problem.bad_place
+      check_new_name(@listeners, name)
+      @listeners[name] = Place { name, point: parse_point(x, y), line_number }
+    }
     else => fail Problem.unknown_word
   }
 }
@@ -102,11 +125,9 @@ fn parse_wall(words: [Str]) -> Wall {
   Wall.between(a, b, absorption) else fail Problem.crooked_wall
 }
 
-fn add_place(edit places: Map<Text, Place>, words: [Str], line_number: Int) {
-  [name, x, y] = words else fail Problem.bad_place
+fn check_new_name<T>(taken: Map<Text, T>, name: Str) {
   if name.chars.any(letter => letter.is_unsafe_to_print()) { fail Problem.bad_name }
-  if places.has(name) { fail Problem.name_taken }
-  places[name] = Place { name, point: parse_point(x, y), line_number }
+  if taken.has(name) { fail Problem.name_taken }
 }
 
 fn parse_point(x: Str, y: Str) -> Point { Point { x: parse_coordinate(x), y: parse_coordinate(y) } }

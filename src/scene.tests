@@ -14,7 +14,7 @@ test "a scene is read, however its lines end" {
   scene = parse(each(hall, "\u{feff}" + hall.replace("\n", "\r\n") + "\r\n"))
   expect scene.step == 0.5
   expect scene.walls == [wall(-2, 0, 6, 0, 0.25)]
-  expect scene.sources == [Place { name: "bell", point: at(1, 1), line_number: 5 }]
+  expect scene.sources == [Source { name: "bell", point: at(1, 1), line_number: 5 }]
   expect scene.listeners.map(place => place.point) == [at(1, 1), at(-1_000_000, 1_000_000)]
 }
 
@@ -43,6 +43,25 @@ test "a mistake is refused with its line" {
   expect problem_with("source c\u{1b}[2J 1 1") == :bad_name
   expect problem_with("source a 3 3") == :name_taken
   expect problem_with(each("source c 4 0", "listener c 9 0")) == :on_wall
+}
+
+test "claps count as sources, and stand among them where their lines do" {
+  expect parse("clap me\nlistener me 0 0") succeeds
+  expect parse("clap me\nsource bell 1 1\nclap cane\nlistener door 0 0").sources == [
+    Source { name: "me", point: none, line_number: 1 },
+    Source { name: "bell", point: at(1, 1), line_number: 2 },
+    Source { name: "cane", point: none, line_number: 3 },
+  ]
+}
+
+test "a mistake in a clap is refused with its line" {
+  expect problem_with(each("clap", "clap my hands", "clap me 1 1")) == :bad_clap
+  expect problem_with("clap c\u{1b}[2J") == :bad_name
+  expect problem_with("clap a") == :name_taken
+  expect parse("clap me\n" + each("clap me", "source me 1 1")) fails Invalid {
+    problem: :name_taken,
+    line_number: 2,
+  }
 }
 
 test "a point is refused on any of the walls, and accepted beside them" {
@@ -79,7 +98,12 @@ test "places are read in order, and a name is refused just if its kind has it al
     }
   }
 
-  expect parse(text).sources[1..] == sources
+  expect parse(text).sources[1..] == sources.map(place => Source {
+    name: place.name,
+    point: place.point,
+    line_number: place.line_number,
+  })
+
   expect parse(text).listeners[1..] == listeners
 }
 

@@ -5,7 +5,7 @@ import ./acoustics { Bounces, Degrees, Energy, Timing }
 import ./bounces { Bounce }
 import ./echoes { Echo, Sound }
 import ./hearing { Hearing }
-import ./scene { Place, Scene }
+import ./scene { Place, Scene, Source }
 
 // All that a player can hear of an echo. `source` is a position in the scene's list of sources.
 pub data Row { source: Size, delay: Int, direction: Degrees?, energy: Energy }
@@ -61,7 +61,13 @@ pub fn build(
       }
     }
 
-    sound = Sound(scene.walls, place.point, timing, max_bounces)
+    // A source that stays put is mirrored once, and a clap again at each listener.
+    fixed = if place.point is some(point) {
+      Sound(scene.walls, point, timing, max_bounces)
+    } else {
+      none
+    }
+
     for i, listener in scene.listeners {
       invariant every j, table in tables { table.is_well_formed(source + Int(j < i), keeps_paths) }
       invariant every j in 0..tables.size {
@@ -73,7 +79,13 @@ pub fn build(
         }
       }
 
-      tables[i].add(source, sound.heard_at(listener.point))
+      heard = if fixed is some(sound) {
+        sound.heard_at(listener.point)
+      } else {
+        Sound(scene.walls, listener.point, timing, max_bounces).heard_at(listener.point)
+      }
+
+      tables[i].add(source, heard)
     }
   }
 

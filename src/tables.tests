@@ -48,3 +48,31 @@ test "tables are identical whatever order their echoes were found in" {
   expect found[0].rows.size == 3
   expect identical_groups(found) == [[0, 1]]
 }
+
+// An L-shaped hall with a screen in it. Its walls are at even coordinates.
+const hall = """
+  wall 0 0 12 0 0.05
+  wall 12 0 12 10 0.1
+  wall 12 10 8 10 1
+  wall 8 10 8 4 0.2
+  wall 8 4 0 4 0.25
+  wall 0 4 0 0 0.3
+  wall 4 0 4 2 0.5
+  """
+
+type Half = Int where -1 <= it <= 6
+
+test "a clap's rows at each point are those of a source placed there" (
+  halves: [(Half, Half); 3],
+  max_bounces: Bounces,
+) {
+  points = halves.map(((x, y)) => "{2 * x + 1} {2 * y + 1}")
+  var text = "{hall}\nclap me\nsource bell 9 3\nclap cane"
+  for i, point in points { text.add("\nlistener p{i} {point}") }
+
+  found = build(scene.parse(text), timing, max_bounces, true)
+  for i, point in points {
+    placed = "{hall}\nsource me {point}\nsource bell 9 3\nsource cane {point}\nlistener p {point}"
+    expect found[i] == build(scene.parse(placed), timing, max_bounces, true)[0]
+  }
+}

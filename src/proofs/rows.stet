@@ -41,16 +41,17 @@ pub spec fn Table.follows(self, source: Int, rule: Hearing) -> Bool {
   }
 }
 
+// A clap is heard by the same rule as a source at the listener's own point.
 spec fn hearing_in(
   scene: Scene,
   timing: Timing,
   max_bounces: Bounces,
-  source: Place,
+  source: Source,
   listener: Place,
 ) -> Hearing {
   Hearing {
     walls: scene.walls,
-    source: source.point,
+    source: source.point else listener.point,
     listener: listener.point,
     timing,
     max_bounces,
