@@ -16,6 +16,7 @@ import ./text_report
 //     source NAME X Y
 //     clap NAME (a source that each listening point hears from its own place)
 //     listener NAME X Y
+//     area NAME X1 Y1 X2 Y2 EVERY (a rectangle of listening points, EVERY steps apart)
 data Options {
   file: cli.FileOrDash?,            // the scene, or else standard input
   bounces: Bounces = 3,             // the most walls that an echo bounces off

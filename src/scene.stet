@@ -1,9 +1,13 @@
 // Reads a scene file: its walls, sources and listening points, one to a line.
 import ./acoustics { Meters, Thousandths }
+import ./areas { Area, Spacing }
 import ./grid { Absorption, Hundredths, Point, Wall }
 
 // Within this limit, the farthest image fits in a `routes.Span`.
 const max_coordinate = 1_000_000
+
+// This is for all of a scene's areas together, and counts the points on walls.
+const max_area_points = 250_000
 
 pub data Place { name: Text, point: Point, line_number: Int }
 
@@ -28,22 +32,27 @@ spec fn is_off_walls(walls: [Wall], point: Point) -> Bool {
   }
 }
 
-pub table Problem | message: Str {
-  not_utf8        | "this isn't UTF-8 text"
-  unknown_word    | "expected step, wall, source, clap or listener"
-  bad_step        | "expected step METERS, from 0.001 to 100, with at most 3 decimal places"
-  second_step     | "the step was already given"
-  bad_wall        | "expected wall X1 Y1 X2 Y2 ABSORPTION"
-  bad_absorption  | "an absorption is from 0 to 1, with at most 2 decimal places"
-  crooked_wall    | "a wall must be horizontal or vertical, with two different ends"
-  bad_place       | "expected a one-word name, and then X Y"
-  bad_clap        | "expected clap NAME, with a one-word name"
-  bad_coordinate  | "a coordinate is a whole number from -1000000 to 1000000"
-  bad_name        | "a name can't have control characters"
-  name_taken      | "that name is already in use"
-  on_wall         | "this point is on a wall, so it's on neither side of it"
-  no_source       | "the scene has no source"
-  no_listener     | "the scene has no listener"
+pub table Problem  | message: Str {
+  not_utf8         | "this isn't UTF-8 text"
+  unknown_word     | "expected step, wall, source, clap, listener or area"
+  bad_step         | "expected step METERS, from 0.001 to 100, with at most 3 decimal places"
+  second_step      | "the step was already given"
+  bad_wall         | "expected wall X1 Y1 X2 Y2 ABSORPTION"
+  bad_absorption   | "an absorption is from 0 to 1, with at most 2 decimal places"
+  crooked_wall     | "a wall must be horizontal or vertical, with two different ends"
+  bad_place        | "expected a one-word name, and then X Y"
+  bad_clap         | "expected clap NAME, with a one-word name"
+  bad_area         | "expected area NAME X1 Y1 X2 Y2 EVERY"
+  bad_spacing      | "an area's EVERY is a whole number from 1 to 1000000"
+  too_many_points  | "a scene's areas may have 250,000 points in all"
+  empty_area       | "every point of this area is on a wall"
+  bad_coordinate   | "a coordinate is a whole number from -1000000 to 1000000"
+  bad_name         | "a name can't have control characters"
+  name_taken       | "that name is already in use"
+  point_name_taken | "a listening point here has the same name as one on an earlier line"
+  on_wall          | "this point is on a wall, so it's on neither side of it"
+  no_source        | "the scene has no source"
+  no_listener      | "the scene has no listener"
 }
 
 pub data Invalid { problem: Problem, line_number: Int? }
@@ -52,12 +61,30 @@ pub fn Invalid.message(self) -> Text {
   if @line_number is some(number) { "line {number}: {@problem.message}" } else { @problem.message }
 }
 
+data AreaLine { name: Text, area: Area, line_number: Int }
+
+// The area's listening points, which are those that are on no wall.
+fn AreaLine.places(self, walls: [Wall]) -> List<Place> {
+  points = @area.points().filter(point => not is_on_a_wall(walls, point))
+  if points.is_empty() {
+    fail Invalid { problem: :empty_area, line_number: @line_number }
+  }
+
+  points.map(point => Place {
+    name: "{@name}:{point.x},{point.y}",
+    point,
+    line_number: @line_number,
+  })
+}
+
 // The lines that have been read so far.
 data Draft {
   step: Meters? = none,
   walls: List<Wall> = [],
   sources: Map<Text, Source> = Map(),
   listeners: Map<Text, Place> = Map(),
+  areas: List<AreaLine> = [],
+  area_points: Int = 0,
 }
 
 pub fn parse(input: [u8]) -> Scene {
@@ -68,9 +95,9 @@ pub fn parse(input: [u8]) -> Scene {
   }
 
   if draft.sources.is_empty() { fail Invalid { problem: :no_source, line_number: none } }
-  if draft.listeners.is_empty() { fail Invalid { problem: :no_listener, line_number: none } }
+  listeners = draft.all_listeners()
+  if listeners.is_empty() { fail Invalid { problem: :no_listener, line_number: none } }
   sources = draft.sources.values()
-  listeners = draft.listeners.values()
   for source in sources {
     if source.point is some(point) { check_off_walls(draft.walls, point, source.line_number) }
   }
@@ -80,8 +107,26 @@ pub fn parse(input: [u8]) -> Scene {
   Scene { step: draft.step else 1, walls: draft.walls, sources, listeners }
 }
 
+// Puts each area's points among the listeners. That has to wait until all the walls are known.
+fn Draft.all_listeners(self) -> List<Place> {
+  var places = @listeners.values()
+  for line in @areas { places.append(line.places(@walls)) }
+  places.sort_by_int(place => place.line_number)
+
+  var names = Set<Text>()
+  for place in places {
+    if not names.add(place.name) {
+      fail Invalid { problem: :point_name_taken, line_number: place.line_number }
+    }
+  }
+
+  places
+}
+
+fn is_on_a_wall(walls: [Wall], point: Point) -> Bool { walls.any(wall => wall.touches(point)) }
+
 fn check_off_walls(walls: [Wall], point: Point, line_number: Int) {
-  if walls.any(wall => wall.touches(point)) { fail Invalid { problem: :on_wall, line_number } }
+  if is_on_a_wall(walls, point) { fail Invalid { problem: :on_wall, line_number } }
 }
 
 fn Draft.add_line(edit self, line: [u8], line_number: Int) {
@@ -112,8 +157,22 @@ fn Draft.add_line(edit self, line: [u8], line_number: Int) {
       check_new_name(@listeners, name)
       @listeners[name] = Place { name, point: parse_point(x, y), line_number }
     }
+    "area" => @add_area(words[1..], line_number)
     else => fail Problem.unknown_word
   }
+}
+
+fn Draft.add_area(edit self, words: [Str], line_number: Int) {
+  [name, x1, y1, x2, y2, word] = words else fail Problem.bad_area
+  check_name(name)
+  a = parse_point(x1, y1)
+  b = parse_point(x2, y2)
+  steps = word.to_int() else fail Problem.bad_spacing
+  spacing = Spacing.of(steps) else fail Problem.bad_spacing
+  area = Area.between(a, b, spacing)
+  @area_points += area.point_count()
+  if @area_points > max_area_points { fail Problem.too_many_points }
+  @areas.push(AreaLine { name, area, line_number })
 }
 
 fn parse_wall(words: [Str]) -> Wall {
@@ -125,8 +184,12 @@ fn parse_wall(words: [Str]) -> Wall {
   Wall.between(a, b, absorption) else fail Problem.crooked_wall
 }
 
-fn check_new_name<T>(taken: Map<Text, T>, name: Str) {
+fn check_name(name: Str) {
   if name.chars.any(letter => letter.is_unsafe_to_print()) { fail Problem.bad_name }
+}
+
+fn check_new_name<T>(taken: Map<Text, T>, name: Str) {
+  check_name(name)
   if taken.has(name) { fail Problem.name_taken }
 }
 

@@ -107,12 +107,111 @@ test "places are read in order, and a name is refused just if its kind has it al
   expect parse(text).listeners[1..] == listeners
 }
 
+fn listener_names(text: Str) -> List<Text> {
+  parse("clap me\n{text}").listeners.map(place => copy place.name)
+}
+
+test "an area's points start at its south-west corner, whichever corners are given" {
+  expect listener_names("area a {each("-3 1 2 4", "2 4 -3 1", "-3 4 2 1", "2 1 -3 4")} 3")
+    == ["a:-3,1", "a:0,1", "a:-3,4", "a:0,4"]
+}
+
+expect listener_names("area a -0 +07 0 7 5") == ["a:0,7"]
+
+expect listener_names("area a 1000000 0 -1000000 0 1000000")
+  == ["a:-1000000,0", "a:0,0", "a:1000000,0"]
+
+test "a mistake in an area is refused with its line" {
+  expect problem_with(each("area", "area c 1 1 2 2", "area c d 1 1 2 2 1")) == :bad_area
+  expect problem_with("area c\u{1b}[2J 1 1 2 2 1") == :bad_name
+  expect problem_with("area c 1 1 2 {each("1.5", "1000001", "-1000001")} 1") == :bad_coordinate
+  expect problem_with("area c 1 1 2 2 " + each("0", "-1", "1.5", "1000001", "x")) == :bad_spacing
+  expect problem_with(each("area c 0 0 9 0 1", "area c 1 0 3 4 5")) == :empty_area
+}
+
+test "of two lines that give a point the same name, the later is refused" {
+  (first, second) = each(
+    ("listener a:2,0 9 9", "area a 0 0 4 0 2"),
+    ("area a 0 0 4 0 2", "listener a:2,0 9 9"),
+    ("area a 0 0 2 0 1", "area a 2 0 4 0 1"),
+  )
+  text = "clap me\n{first}\n{second}"
+  expect parse(text) fails Invalid { problem: :point_name_taken, line_number: 3 }
+  expect parse("{text}\nwall 2 -1 2 1 0") succeeds
+}
+
+test "the line that passes 250,000 points is refused at once, and points on walls count" {
+  full = "clap me\nwall 1 0 249998 0 0\nlistener door 5 5\narea a 0 0 249998 0 1\narea b 1 1 1 1 1"
+  expect parse(full).listeners.size == 3
+  expect parse("{full}\narea c 2 2 2 2 1\ndoor") fails Invalid {
+    problem: :too_many_points,
+    line_number: 6,
+  }
+
+  expect problem_with("area c -1000000 -1000000 1000000 1000000 1") == :too_many_points
+}
+
+type Near = Int where -4 <= it <= 4
+type Gap = Int where 1 <= it <= 4
+type Filler = listener(Near, Near) | area(Near, Near, Near, Near, Gap)
+
+// The line's text and its points, found by trying each point of the grid. A wall is along x = 1.
+fn Filler.spelled_out(self, name: Name, line_number: Int) -> (Text, List<Place>) {
+  match self {
+    :listener(x, y) => {
+      place = Place { name: "{name.name}:{x},{y}", point: at(9, y), line_number }
+      ("listener {place.name} 9 {y}", [place])
+    }
+    :area(x1, y1, x2, y2, gap) => {
+      var places = List<Place>()
+      for y in min(y1, y2)..=max(y1, y2) {
+        for x in min(x1, x2)..=max(x1, x2) {
+          if (x - min(x1, x2)) % gap == 0 and (y - min(y1, y2)) % gap == 0 and x != 1 {
+            places.push(Place { name: "{name.name}:{x},{y}", point: at(x, y), line_number })
+          }
+        }
+      }
+
+      ("area {name.name} {x1} {y1} {x2} {y2} {gap}", places)
+    }
+  }
+}
+
+test "any areas and listeners are read in order, around a wall that's given later" (
+  fillers: List<(Name, Filler)>,
+) {
+  var text = "clap me", expected = List<Place>()
+  for (name, filler) in fillers {
+    line_number = text.lines().size + 1
+    (line, places) = filler.spelled_out(name, line_number)
+    is_taken = places.any(place => expected.any(earlier => earlier.name == place.name))
+    scene = parse("{text}\n{line}\nwall 1 -4 1 4 0") catch e {
+      expect is_taken or places.is_empty()
+      problem: Problem = if places.is_empty() {
+        :empty_area
+      } else if text.contains(line) and filler is :listener(_, _) {
+        :name_taken
+      } else {
+        :point_name_taken
+      }
+
+      expect e == Invalid { problem, line_number }
+      continue
+    }
+
+    expect not is_taken and not places.is_empty()
+    text.add("\n{line}")
+    expected.append(places)
+    expect scene.listeners == expected
+  }
+}
+
 expect parse("step 1\nstep 1") fails Invalid { problem: :second_step, line_number: 2 }
 expect parse("") fails Invalid { problem: :no_source, line_number: none }
 expect parse("source a 0 0") fails Invalid { problem: :no_listener, line_number: none }
 
 test "a damaged scene is read or refused, and never crashes" (position: u16, new_byte: u8?) {
-  var input = copy hall.bytes
+  var input = concat([hall, "\nclap me\narea yard -2 0 6 3 2"])
   index = Int(position) % input.size
   if new_byte is some(byte) { input[index] = byte } else { input.truncate(index) }
   _ = parse(input) catch _ { return }
