@@ -14,6 +14,16 @@ pub data Row { source: Size, delay: Int, direction: Degrees?, energy: Energy }
 // they don't tell two tables apart.
 pub data Table { rows: List<Row>, paths: List<List<Bounce>>? }
 
+// Whether the rows are in order of source, and then delay.
+pub spec fn are_in_order(rows: [Row]) -> Bool {
+  every j in 0..rows.size {
+    every i in 0..j {
+      rows[i].source < rows[j].source
+        or (rows[i].source == rows[j].source and rows[i].delay <= rows[j].delay)
+    }
+  }
+}
+
 // Adds the next source's echoes.
 fn Table.add(edit self, source: Size, heard: [Echo]) {
   proved require @is_well_formed(source, @paths is not none)

@@ -25,6 +25,7 @@ pub Tolerance is FromText {
 }
 
 pub spec fn Tolerance.are_close(self, a: Row, b: Row) -> Bool {
+  opaque
   a.source == b.source
     and -@samples <= a.delay - b.delay <= @samples
     and 100 * (a.energy.units - b.energy.units).abs()
