@@ -3,6 +3,7 @@ import io
 import json { Json }
 import ./acoustics { Bounces, Degrees, Energy, Meters, MetersPerSecond, SamplesPerSecond, Timing }
 import ./bounces { Position }
+import ./likeness { Likeness }
 import ./scene { Scene }
 import ./tables { Table, identical_groups }
 
@@ -28,6 +29,7 @@ pub fn write(
   timing: Timing,
   bounces: Bounces,
   tables: [Table],
+  alike: Likeness?,
   add: fn([u8]) fails io.Error,
 ) {
   settings = Settings { step: timing.step, speed: timing.speed, rate: timing.rate, bounces }
@@ -49,5 +51,21 @@ pub fn write(
   }
 
   names = identical_groups(tables).map(group => group.map(i => copy scene.listeners[i].name))
-  add("\n],\n\"identical\":{json.encode(names)}}\n")
+  add("\n],\n\"identical\":{json.encode(names)}")
+  if alike is some(likeness) { write_pairs(scene, likeness, add) }
+  add("}\n")
+}
+
+fn write_pairs(scene: Scene, likeness: Likeness, add: fn([u8]) fails io.Error) {
+  names = scene.listeners.map(place => json.encode(place.name))
+  var separator: Str = ""
+  add(",\n\"alike\":[")
+  for first, name in names {
+    for second in likeness.paired_with(first) {
+      add("{separator}[{name},{names[second]}]")
+      separator = ","
+    }
+  }
+
+  add("]")
 }

@@ -1,5 +1,5 @@
 // A slow, plain way to tell whether tables are alike, which shares no code with the real one.
-import ./tables { Row }
+import ./tables { Row, Table }
 import ./tolerances { Tolerance }
 
 fn are_close(a: Row, b: Row, tolerance: Tolerance) -> Bool {
@@ -23,4 +23,17 @@ pub fn are_alike(a: [Row], b: [Row], tolerance: Tolerance) -> Bool {
   }
 
   false
+}
+
+pub fn pairs(tables: [Table], tolerance: Tolerance) -> List<(Int, Int)> {
+  rows = tables.map(table => copy table.rows)
+  firsts = List.filled_by(rows.size, i => i).filter(i => rows.find(rows[i]) == i)
+  var found = List<(Int, Int)>()
+  for at, i in firsts {
+    for j in firsts[at + 1..] {
+      if are_alike(rows[i], rows[j], tolerance) { found.push((i, j)) }
+    }
+  }
+
+  found
 }

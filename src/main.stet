@@ -4,9 +4,11 @@ import io
 import system
 import ./acoustics { Bounces, MetersPerSecond, SamplesPerSecond, Timing }
 import ./json_report
+import ./likeness { Likeness }
 import ./scene
 import ./tables
 import ./text_report
+import ./tolerances { Tolerance }
 
 // Lists the echoes that each listening point of a scene hears, with their delays in samples and
 // their directions in degrees clockwise from north (+y). A scene has these kinds of line:
@@ -18,27 +20,36 @@ import ./text_report
 //     listener NAME X Y
 //     area NAME X1 Y1 X2 Y2 EVERY (a rectangle of listening points, EVERY steps apart)
 data Options {
-  file: cli.FileOrDash?,            // the scene, or else standard input
-  bounces: Bounces = 3,             // the most walls that an echo bounces off
+  file: cli.FileOrDash?,  // the scene, or else standard input
+  bounces: Bounces = 3,  // the most walls that an echo bounces off
   rate: SamplesPerSecond = 48_000,  // audio samples per second
-  speed: MetersPerSecond = 343,     // the speed of sound, in meters per second
-  paths: Bool,                      // also list where each echo bounces
-  json: Bool,                       // print JSON, for a game to load
+  speed: MetersPerSecond = 343,  // the speed of sound, in meters per second
+  alike: Tolerance?,  // also flag pairs of tables whose rows differ by this much at most
+  paths: Bool,  // also list where each echo bounces
+  json: Bool,  // print JSON, for a game to load
 }
 
 Options is cli.Cli {
-  file as "SCENE", bounces as "-b --bounces", rate as "-r --rate"
+  file as "SCENE",
+  bounces as "-b --bounces",
+  rate as "-r --rate",
+  alike as "--alike SAMPLES,DEGREES,PERCENT"
 }
 
 // Either report is given the right tables for its scene, and for the options that were asked for.
-claim before text_report.write(plan, found, _) { are_as_asked(found, plan) }
-claim before json_report.write(plan, _, _, found, _) { are_as_asked(found, plan) }
+claim before text_report.write(plan, found, alike, _) { are_as_asked(found, alike, plan) }
+claim before json_report.write(plan, _, _, found, alike, _) { are_as_asked(found, alike, plan) }
 
-spec fn are_as_asked(found: [tables.Table], plan: scene.Scene) -> Bool {
+spec fn are_as_asked(found: [tables.Table], alike: Likeness?, plan: scene.Scene) -> Bool {
   any cli.read<Options>(_, _, _, _, _) returned options {
     timing = Timing { step: plan.step, speed: options.speed, rate: options.rate }
     tables.are_right(found, plan, timing, options.bounces)
       and every table in found { (table.paths is not none) == options.paths }
+      and if alike is some(likeness) {
+        likeness.tables == found and options.alike == likeness.tolerance
+      } else {
+        options.alike is none
+      }
   }
 }
 
@@ -56,11 +67,12 @@ fn main() -> u8 {
 
   timing = Timing { step: plan.step, speed: options.speed, rate: options.rate }
   found = tables.build(plan, timing, options.bounces, options.paths)
+  alike = if options.alike is some(tolerance) { Likeness(found, tolerance) } else { none }
   io.with_stdout(add => {
     if options.json {
-      json_report.write(plan, timing, options.bounces, found, add)
+      json_report.write(plan, timing, options.bounces, found, alike, add)
     } else {
-      text_report.write(plan, found, add)
+      text_report.write(plan, found, alike, add)
     }
   }) catch e {
     return report_error(3, "the output is incomplete: {e}")

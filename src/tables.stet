@@ -16,6 +16,7 @@ pub data Table { rows: List<Row>, paths: List<List<Bounce>>? }
 
 // Whether the rows are in order of source, and then delay.
 pub spec fn are_in_order(rows: [Row]) -> Bool {
+  opaque
   every j in 0..rows.size {
     every i in 0..j {
       rows[i].source < rows[j].source
@@ -28,6 +29,10 @@ pub spec fn are_in_order(rows: [Row]) -> Bool {
 fn Table.add(edit self, source: Size, heard: [Echo]) {
   proved require @is_well_formed(source, @paths is not none)
   claim @is_well_formed(source + 1, (old @paths) is not none)
+  claim every rule: Hearing {
+    if rule.is_exactly(heard) and are_in_order(old @rows) { are_in_order(@rows) }
+  }
+
   claim every rule: Hearing {
     if rule.is_exactly(heard) { @follows(source, rule) }
   }
@@ -57,10 +62,13 @@ pub fn build(
 ) -> List<Table> {
   claim are_right(result, scene, timing, max_bounces)
   claim every table in result { table.is_well_formed(scene.sources.size, keeps_paths) }
+  claim every table in result { are_in_order(table.rows) }
 
   empty = Table { rows: [], paths: if keeps_paths { [] } else { none } }
   var tables = List.filled(scene.listeners.size, empty)
   for source, place in scene.sources {
+    invariant every table in tables { are_in_order(table.rows) }
+
     // Every table is right for the sources so far.
     invariant every j in 0..tables.size {
       every done in 0..source {
@@ -79,6 +87,7 @@ pub fn build(
     }
 
     for i, listener in scene.listeners {
+      invariant every table in tables { are_in_order(table.rows) }
       invariant every j, table in tables { table.is_well_formed(source + Int(j < i), keeps_paths) }
       invariant every j in 0..tables.size {
         every done in 0..source + Int(j < i) {

@@ -2,10 +2,11 @@
 import io
 import unicode
 import ./bounces { Bounce }
+import ./likeness { Likeness }
 import ./scene { Scene }
 import ./tables { Table, identical_groups }
 
-pub fn write(scene: Scene, tables: [Table], add: fn([u8]) fails io.Error) {
+pub fn write(scene: Scene, tables: [Table], alike: Likeness?, add: fn([u8]) fails io.Error) {
   for i, listener in scene.listeners {
     if i > 0 { add("\n") }
     count = tables[i].rows.size.with_noun("path", "paths")
@@ -20,6 +21,20 @@ pub fn write(scene: Scene, tables: [Table], add: fn([u8]) fails io.Error) {
     note = if tables[group[0]].rows.is_empty() { " (all silent)" } else { "" }
     add("identical tables{note}: {names}\n")
   }
+
+  if alike is some(likeness) { write_pairs(scene, likeness, add) }
+}
+
+fn write_pairs(scene: Scene, likeness: Likeness, add: fn([u8]) fails io.Error) {
+  var has_pairs = false
+  for first, listener in scene.listeners {
+    for second in likeness.paired_with(first) {
+      add("alike tables: {listener.name} {scene.listeners[second].name}\n")
+      has_pairs = true
+    }
+  }
+
+  if not has_pairs { add("no alike tables\n") }
 }
 
 fn columns(scene: Scene, table: Table) -> Text {
