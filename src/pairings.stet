@@ -26,11 +26,35 @@ pub fn can_pair_off(a: [Row], b: [Row], tolerance: Tolerance) -> Bool {
   claim result == are_alike(a, b, tolerance)
 
   if a.size != b.size { return false }
+
+  // Most tables are told apart by their first few rows, and many of the rest pair off in order.
+  var is_close_in_order = true
+  for i, row in a {
+    invariant if is_close_in_order {
+      every done in 0..i { tolerance.are_close(a[done], b[done]) }
+    }
+
+    if tolerance.allows(row, b[i]) { continue }
+    proof alike_rows_keep_pace(a, b, tolerance, i)
+    if not tolerance.allows_lag(row, b[i]) { return false }
+    (from, to) = window(row, b, tolerance)
+    if not b[from..to].any(other => tolerance.allows(row, other)) { return false }
+    is_close_in_order = false
+  }
+
+  prove if is_close_in_order { pairs_off(range_list(0, a.size), a, b, tolerance) }
+  is_close_in_order or can_pair_out_of_order(a, b, tolerance)
+}
+
+fn can_pair_out_of_order(a: [Row], b: [Row], tolerance: Tolerance) -> Bool {
+  proved require a.size == b.size, are_in_order(b)
+  claim result == are_alike(a, b, tolerance)
+
   var pairing = Pairing { a, b, tolerance, partners: [], owners: List.filled(b.size, none) }
   for i in 0..a.size {
     invariant pairing.is_of(a, b, tolerance) and pairing.is_valid() and pairing.partners.size == i
 
-    if not pairing.add_by_moving_others() { return false }
+    if not pairing.add_free_partner() and not pairing.add_by_moving_others() { return false }
   }
 
   prove pairs_off(pairing.partners, a, b, tolerance)
@@ -55,6 +79,24 @@ fn window(row: Row, rows: [Row], tolerance: Tolerance) -> (Int, Int) {
 
 // The first rows of `a` each have a partner in `b`, and are the owners of those partners.
 data Pairing { a: [Row], b: [Row], tolerance: Tolerance, partners: List<Int>, owners: List<Int?> }
+
+// Gives the next row of `a` the first partner that's close and free, if there is one.
+fn Pairing.add_free_partner(edit self) -> Bool {
+  proved require @is_valid(), @partners.size < @a.size, are_in_order(@b)
+  claim if result { @is_one_more_than(old self) } else { identical(self, old self) }
+
+  i = @partners.size
+  (from, to) = window(@a[i], @b, @tolerance)
+  for j in from..to {
+    if @owners[j] is none and @tolerance.allows(@a[i], @b[j]) {
+      @owners[j] = i
+      @partners.push(j)
+      return true
+    }
+  }
+
+  false
+}
 
 // Finds a partner for the next row of `a`, by a breadth-first search of the rows that could give up
 // theirs. If there's none, the rows in the queue are close to fewer rows than they number.

@@ -43,10 +43,14 @@ pub fn Tolerance.allows(self, a: Row, b: Row) -> Bool {
   // With no tolerance, rows that print differently are never taken for the same.
   claim if self == Tolerance { samples: 0, degrees: 0, percent: 0 } { result == (a == b) }
 
-  a.source == b.source
-    and (a.delay - b.delay).abs() <= @samples
+  @allows_lag(a, b)
     and @allows_turn(a.direction, b.direction)
     and 100 * min(a.energy, b.energy).units >= (100 - @percent) * max(a.energy, b.energy).units
+}
+
+// Whether the rows have the same source, and delays that are near enough.
+pub fn Tolerance.allows_lag(self, a: Row, b: Row) -> Bool {
+  a.source == b.source and (a.delay - b.delay).abs() <= @samples
 }
 
 fn Tolerance.allows_turn(self, a: Degrees?, b: Degrees?) -> Bool {

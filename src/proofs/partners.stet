@@ -93,3 +93,42 @@ proof fn pairs_turn_around(partners: [Int], a: [Row], b: [Row], tolerance: Toler
   prove every j, i in owners { 0 <= i < a.size and partners[i] == j }
   prove pairs_off(owners, b, a, tolerance)
 }
+
+// However alike tables pair off, the rows at one position have the same source and nearby delays.
+proof fn alike_rows_keep_pace(a: [Row], b: [Row], tolerance: Tolerance, at: Int) {
+  require are_in_order(a), are_in_order(b), 0 <= at < a.size, a.size == b.size
+  claim if are_alike(a, b, tolerance) {
+    a[at].source == b[at].source and (a[at].delay - b[at].delay).abs() <= tolerance.samples
+  }
+
+  if are_alike(a, b, tolerance) {
+    likeness_is_mutual(a, b, tolerance)
+    no_row_lags(a, b, tolerance, at)
+    no_row_lags(b, a, tolerance, at)
+  }
+}
+
+spec fn lags(row: Row, leader: Row, tolerance: Tolerance) -> Bool {
+  row.source > leader.source
+    or (row.source == leader.source and row.delay > leader.delay + tolerance.samples)
+}
+
+// Otherwise the rows of `a` up to this one would all have partners before it.
+proof fn no_row_lags(a: [Row], b: [Row], tolerance: Tolerance, at: Int) {
+  require are_in_order(a),
+    are_in_order(b),
+    0 <= at < a.size,
+    a.size == b.size,
+    are_alike(a, b, tolerance)
+  claim not lags(b[at], a[at], tolerance)
+
+  prove every partners: [Int] {
+    if pairs_off(partners, a, b, tolerance) { not lags(b[at], a[at], tolerance) }
+  } by {
+    if lags(b[at], a[at], tolerance) {
+      prove every i in 0..=at { not lags(b[partners[i]], a[at], tolerance) }
+      prove every i in 0..=at { partners[i] < at }
+      pigeonhole_in_range(partners[..=at], j => j, 0, at)
+    }
+  }
+}
