@@ -95,7 +95,7 @@ proof fn pairs_turn_around(partners: [Int], a: [Row], b: [Row], tolerance: Toler
 }
 
 // However alike tables pair off, the rows at one position have the same source and nearby delays.
-proof fn alike_rows_keep_pace(a: [Row], b: [Row], tolerance: Tolerance, at: Int) {
+pub proof fn alike_rows_keep_pace(a: [Row], b: [Row], tolerance: Tolerance, at: Int) {
   require are_in_order(a), are_in_order(b), 0 <= at < a.size, a.size == b.size
   claim if are_alike(a, b, tolerance) {
     a[at].source == b[at].source and (a[at].delay - b[at].delay).abs() <= tolerance.samples
