@@ -86,9 +86,9 @@ pub fn build(
       none
     }
 
-    for i, listener in scene.listeners {
-      invariant every table in tables { are_in_order(table.rows) }
-      invariant every j, table in tables { table.is_well_formed(source + Int(j < i), keeps_paths) }
+    tables.parallel_each((i, edit table) => {
+      invariant every other in tables { are_in_order(other.rows) }
+      invariant every j, other in tables { other.is_well_formed(source + Int(j < i), keeps_paths) }
       invariant every j in 0..tables.size {
         every done in 0..source + Int(j < i) {
           tables[j].follows(
@@ -98,14 +98,15 @@ pub fn build(
         }
       }
 
+      listener = scene.listeners[i]
       heard = if fixed is some(sound) {
         sound.heard_at(listener.point)
       } else {
         Sound(scene.walls, listener.point, timing, max_bounces).heard_at(listener.point)
       }
 
-      tables[i].add(source, heard)
-    }
+      table.add(source, heard)
+    })
   }
 
   tables
