@@ -35,6 +35,9 @@ expect_text err 'no such file or folder'
 
 expect_exit 0 "$PROGRAM" --help
 expect_text out usage
+expect_text out 'clap NAME'
+expect_text out 'area NAME X1 Y1 X2 Y2 EVERY'
+expect_text out '--alike SAMPLES,DEGREES,PERCENT'
 
 if [ -c /dev/full ]; then
   expect_exit 3 sh -c '"$PROGRAM" in > /dev/full'

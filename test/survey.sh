@@ -1,0 +1,28 @@
+#!/bin/sh
+# Runs the built program on the largest surveys. Work that grew with the square of the points
+# wouldn't finish.
+set -eu
+
+# Prints a square room of a NAME, from WEST and of a SIZE, with a listening point at every step.
+room() {
+  east=$(($2 + $3))
+  echo "wall $2 0 $east 0 0.1"
+  echo "wall $2 $3 $east $3 0.1"
+  echo "wall $2 0 $2 $3 0.1"
+  echo "wall $east 0 $east $3 0.1"
+  echo "area $1 $(($2 + 1)) 1 $((east - 1)) $(($3 - 1)) 1"
+}
+
+# This has all 250,000 points. A step moves an echo by 2 samples, so each point is alike with just
+# its eight neighbors.
+{ echo 'clap me'; room hall 0 501; } > hall
+"$PROGRAM" hall --bounces 1 --rate 343 --alike 2,0,0 > out
+test "$(grep -c '^listener .*: 5 paths$' out)" = 250000
+test "$(grep -c '^alike' out)" = $((2 * 500 * 499 + 2 * 499 * 499))
+
+# These have over 10,000 points. One office is 5 cm larger than the other.
+{ echo 'step 0.05'; echo 'clap me'; room a 0 72; room b 100 73; } > offices
+"$PROGRAM" offices --alike 96,5,20 > out
+grep -qx 'no identical tables' out
+grep -qx 'alike tables: a:20,30 b:120,30' out
+test "$(grep -cx 'alike tables: a:20,30 b:130,20' out)" = 0
