@@ -1,7 +1,10 @@
 # Notes
 
 ## Open questions
-None.
+- **Must a clap's time also be independent of the number of walls?** Here it grows with the points
+  times the walls, since each echo is checked against every wall. So twice the points in a level
+  take twice as long, but a level with twice the rooms and twice the points takes four times as
+  long. The alternative is an index of the walls.
 
 ## Rules that must always hold
 1. Every echo bounces on real stretches of wall, and passes through none.

@@ -2,7 +2,7 @@
 
 Finds the paths by which sound bounces from each source to each listening point of a floor plan,
 and lists their delays and directions for an audio game. It also flags listening points that a
-player couldn't tell apart, because their echo tables are identical.
+player couldn't tell apart, because their echo tables are identical or nearly so.
 
 Build it with `stet release -o out/echoes`.
 
@@ -26,10 +26,17 @@ It's read from the named file, or from standard input. `#` begins a comment.
 |-|-|
 | `step METERS` | The length of a grid step, from 0.001 to 100. It's 1 if left out. |
 | `wall X1 Y1 X2 Y2 ABSORPTION` | A horizontal or vertical wall. It takes that share of the energy, from 0 to 1 in hundredths. |
-| `source NAME X Y` | A sound. Put one on a listening point to get the echoes of the player's own steps. |
+| `source NAME X Y` | A sound. |
+| `clap NAME` | A source that moves with the player. Each listening point hears it from its own place only. |
 | `listener NAME X Y` | A listening point. |
+| `area NAME X1 Y1 X2 Y2 EVERY` | Listening points that fill the rectangle between two opposite corners, edges included, EVERY steps apart (1 to 1000000). |
 
 Coordinates are whole numbers from -1000000 to 1000000. x grows to the east, and y to the north.
+
+An area's points start at its south-west corner, and go west to east, southernmost row first. Each
+is a listener named `NAME:X,Y`, such as `hall:-3,4`. Those on a wall are skipped, and an area with
+none left is refused. Areas may overlap or share a name, so long as no two points get the same name.
+A scene's areas may have 250,000 points in all, counting those on walls.
 
 ## Options and output
 | Option | Meaning |
@@ -37,8 +44,9 @@ Coordinates are whole numbers from -1000000 to 1000000. x grows to the east, and
 | `-b`, `--bounces N` | The most walls that an echo bounces off, from 0 to 8 (3) |
 | `-r`, `--rate N` | Audio samples per second (48000) |
 | `--speed N` | The speed of sound, in meters per second (343) |
+| `--alike SAMPLES,DEGREES,PERCENT` | Also flag pairs of tables that nearly match. These are whole numbers from 0, up to 1000000, 180 and 100 |
 | `--paths` | Also list where each echo bounces, from the source on |
-| `--json` | Print one JSON object, with `settings`, `listeners` and `identical` |
+| `--json` | Print one JSON object, with `settings`, `listeners`, `identical` and, with `--alike`, `alike` |
 
 - **delay** is the time from the source, in whole samples.
 - **direction** is where the sound comes from, in degrees clockwise from north. For a source at the
@@ -51,10 +59,54 @@ hits an outside corner or the free end of a wall exactly is dropped.
 The exit code is 0 even if tables are flagged, 1 for a mistake in the scene, 2 for a bad option or
 an unreadable file, and 3 if the output couldn't be written. It's 141 if a pipe's reader goes away.
 
-The time grows with the number of walls times the number of echoes. With about 1,000 walls, 20
-sources and 10,000 listeners, a level of small rooms takes about 2 seconds, or 15 with 8 bounces. An
-open hall of pillars has far more echoes, and takes about 30 seconds, or several minutes. The tables
-are held in memory, at 70 to 100 bytes a row without `--paths`.
+## Surveying a level
+To find the places that sound the same to a player who claps, add a clap and cover the rooms with
+areas. examples/offices.txt has the walls of two offices, one 10 cm wider than the other, and then:
+
+    clap me
+    area west 10 10 20 10 10
+    area east 40 10 50 10 10
+
+This allows 2 milliseconds, 5 degrees and a fifth of the energy:
+
+    $ out/echoes examples/offices.txt --bounces 1 --alike 96,5,20
+    listener west:10,10 at (10, 10): 5 paths
+    source  delay  direction    energy
+    me          0       here  1.000000
+    me        280        180  0.900000
+    me        280        270  0.800000
+    me        560         90  0.800000
+    me        840          0  0.900000
+    ...
+
+    no identical tables
+    alike tables: west:10,10 east:40,10
+    alike tables: west:20,10 east:50,10
+
+Two rows are *close* if they have the same source and, as printed:
+- their delays differ by SAMPLES at most;
+- their directions differ by DEGREES at most, the short way round (`here` is close only to `here`);
+- their energies differ by PERCENT percent of the larger at most.
+
+Two tables are *alike* if all their rows can be paired off one to one, in any order, with each pair
+close. Likeness doesn't chain, so it's listed in pairs, in the scene's order. Of a group of identical
+tables, only the first point takes part. If there's no pair, the last line is `no alike tables`. In
+JSON, the pairs are `"alike":[["A","B"]]`.
+
+## Time and memory
+The time grows with the number of walls times the number of echoes, and the listeners are shared
+among the cores. On one core, with about 1,000 walls, 20 sources and 10,000 listeners, a level of
+small rooms takes about 2 seconds, or 15 with 8 bounces. An open hall of pillars has far more
+echoes, and takes about 30 seconds, or several minutes.
+
+A clap has echoes at every point, so its time grows with the points times the walls. On four cores,
+10,000 points take about 3 seconds among 400 walls, and 13 among 1,000. 250,000 points in one room
+take 6.
+
+`--alike 96,5,20` adds up to about 5 seconds for 10,000 points in small rooms, or 15 with 8 bounces.
+It takes longer if most points have nearly the same delays, as with a very wide tolerance.
+
+The tables are held in memory, at about 100 bytes a row without `--paths`. The alike pairs aren't.
 
 ## What's proved, and what's tested
 Paths and delays are worked out in whole numbers, with no tolerances. Call a path *audible* if it
@@ -62,7 +114,8 @@ bounces on real stretches of wall, passes through none, has no more bounces than
 has none off a wall that absorbs everything. src/hearing.stet states this rule.
 
 These are proved of the tables that main hands to either report:
-- A listener's table has one row for each audible path from each source, and no other row.
+- A listener's table has one row for each audible path from each source, and no other row. For a
+  clap, those are the paths from a source at the listener's own point.
 - A row's delay is that path's travel time, rounded to the nearest sample. Its energy is what that
   path's walls leave, rounded up to a millionth. Its direction is worked out from the same path.
 - Swapping source and listener gives the same list of delays.
@@ -72,7 +125,13 @@ These are proved of the tables that main hands to either report:
   path's bounces, in order from the source, and placed to the nearest thousandth of a step.
 
 It's also proved that listening points are grouped exactly when their tables have the same rows, with
-none named twice, and that no scene is accepted with a source or a listener on a wall.
+none named twice, and that no scene is accepted with a source or a listener on a wall. An area's
+rectangle is proved to yield just the points at its spacing, in order, and as many as were counted.
+
+For `--alike`, it's proved that the points found for each point are exactly the later ones whose
+tables are alike with its own, where both take part, once each and in order. The comparison is of
+the scene's tables, with the tolerance that was read, and likeness is the same whichever table comes
+first. src/tolerances.stet and src/pairings.stet state what close and alike mean.
 
 The proofs start at the scene that was read, and stop before anything is printed. They cover runs
 that finish, and don't rule out a panic. These are checked at run time:
@@ -84,5 +143,6 @@ These are only tested:
 - Turning a path's direction into degrees, which uses floating point. The tests compare with a plain
   model on random floor plans.
 - That a swap keeps the energies.
-- Reading the scene and the options, and that a good scene is accepted.
-- Printing the tables and the groups, as text or JSON. Both are read back on random scenes.
+- Reading the scene and the options, and that a good scene is accepted. That includes an area's corners,
+  its points' names and place among the listeners, and that only those on walls are skipped.
+- Printing the tables, the groups and the pairs, as text or JSON. Both are read back on random scenes.
