@@ -78,7 +78,6 @@ pub fn Likeness.new(tables: [Table], tolerance: Tolerance) -> Likeness {
     }
 
     is_first = seen.add(table.rows)
-    prove is_first == takes_part(tables, position)
     is_taking_part.push(is_first)
     if is_first {
       index.push(Entry { position, outline: Outline.of(table.rows) })
@@ -158,8 +157,6 @@ fn window(index: [Entry], outline: Outline, tolerance: Tolerance) -> (Int, Int) 
 proof fn alike_outlines_are_near(a: [Row], b: [Row], tolerance: Tolerance) {
   require are_in_order(a), are_in_order(b), are_alike(a, b, tolerance)
   claim Outline.of(a).is_near(Outline.of(b), tolerance)
-
-  prove a.size == b.size
 
   if a.size > 0 {
     pairings.alike_rows_keep_pace(a, b, tolerance, min(2, a.size - 1))

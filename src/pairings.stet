@@ -30,10 +30,6 @@ pub fn can_pair_off(a: [Row], b: [Row], tolerance: Tolerance) -> Bool {
   // Most tables are told apart by their first few rows, and many of the rest pair off in order.
   var is_close_in_order = true
   for i, row in a {
-    invariant if is_close_in_order {
-      every done in 0..i { tolerance.are_close(a[done], b[done]) }
-    }
-
     if tolerance.allows(row, b[i]) { continue }
     proof alike_rows_keep_pace(a, b, tolerance, i)
     if not tolerance.allows_lag(row, b[i]) { return false }
@@ -57,7 +53,6 @@ fn can_pair_out_of_order(a: [Row], b: [Row], tolerance: Tolerance) -> Bool {
     if not pairing.add_free_partner() and not pairing.add_by_moving_others() { return false }
   }
 
-  prove pairs_off(pairing.partners, a, b, tolerance)
   true
 }
 
@@ -108,8 +103,9 @@ fn Pairing.add_by_moving_others(edit self) -> Bool {
   var wanted_by: List<Int?> = List.filled(@b.size, none)
   var queue: List<Int> = [@partners.size], done = 0
   while done < queue.size {
-    invariant 0 <= done <= queue.size
     invariant @leads_back(wanted_by) and @is_queue_for(queue, wanted_by)
+
+    // Every partner that's close to a row that has had its turn is wanted.
     invariant every at in 0..done { @has_tried(wanted_by, queue[at], @b.size) }
 
     i = queue[done]
@@ -117,7 +113,6 @@ fn Pairing.add_by_moving_others(edit self) -> Bool {
     for j in from..to {
       invariant done < queue.size and queue[done] == i
       invariant @leads_back(wanted_by) and @is_queue_for(queue, wanted_by)
-      invariant every at in 0..done { @has_tried(wanted_by, queue[at], @b.size) }
       invariant @has_tried(wanted_by, i, j)
 
       if wanted_by[j] is not none or not @tolerance.allows(@a[i], @b[j]) { continue }
@@ -145,7 +140,6 @@ fn Pairing.move_along(edit self, wanted_by: [Int?], first_free: Int) {
 
   var free = first_free
   loop {
-    invariant @partners.size == old @partners.size
     invariant @is_valid() and @leads_back(wanted_by) and @is_on_offer(wanted_by, free)
 
     i = wanted_by[free] else panic("the search came this way")

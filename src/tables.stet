@@ -67,8 +67,6 @@ pub fn build(
   empty = Table { rows: [], paths: if keeps_paths { [] } else { none } }
   var tables = List.filled(scene.listeners.size, empty)
   for source, place in scene.sources {
-    invariant every table in tables { are_in_order(table.rows) }
-
     // Every table is right for the sources so far.
     invariant every j in 0..tables.size {
       every done in 0..source {
@@ -87,7 +85,6 @@ pub fn build(
     }
 
     tables.parallel_each((i, edit table) => {
-      invariant every other in tables { are_in_order(other.rows) }
       invariant every j, other in tables { other.is_well_formed(source + Int(j < i), keeps_paths) }
       invariant every j in 0..tables.size {
         every done in 0..source + Int(j < i) {

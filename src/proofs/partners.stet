@@ -74,12 +74,6 @@ proof fn too_few_partners(pairing: Pairing, queue: [Int], wanted_by: [Int?]) {
   prove every partners: [Int] {
     if pairs_off(partners, pairing.a, pairing.b, pairing.tolerance) { false }
   } by {
-    prove every i in queue { pairing.are_close(i, partners[i]) }
-    prove every i in queue { is_wanted(wanted_by, partners[i]) }
-    prove every i in queue {
-      pairing.owners[partners[i]] is some(owner) and queue[1..].has(owner)
-    }
-
     pigeonhole(queue, i => pairing.owners[partners[i]] else -1, queue[1..])
   }
 }
@@ -90,7 +84,6 @@ proof fn pairs_turn_around(partners: [Int], a: [Row], b: [Row], tolerance: Toler
 
   pigeonhole_in_range(partners, j => j, 0, b.size)
   owners = range_list(0, b.size).map(j => partners.find_where(partner => partner == j) else 0)
-  prove every j, i in owners { 0 <= i < a.size and partners[i] == j }
   prove pairs_off(owners, b, a, tolerance)
 }
 
@@ -125,10 +118,6 @@ proof fn no_row_lags(a: [Row], b: [Row], tolerance: Tolerance, at: Int) {
   prove every partners: [Int] {
     if pairs_off(partners, a, b, tolerance) { not lags(b[at], a[at], tolerance) }
   } by {
-    if lags(b[at], a[at], tolerance) {
-      prove every i in 0..=at { not lags(b[partners[i]], a[at], tolerance) }
-      prove every i in 0..=at { partners[i] < at }
-      pigeonhole_in_range(partners[..=at], j => j, 0, at)
-    }
+    if lags(b[at], a[at], tolerance) { pigeonhole_in_range(partners[..=at], j => j, 0, at) }
   }
 }
