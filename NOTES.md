@@ -1,16 +1,18 @@
 # Notes
 
 ## Open questions
-- **Must a clap's time also be independent of the number of walls?** Here it grows with the points
-  times the walls, since each echo is checked against every wall. So twice the points in a level
-  take twice as long, but a level with twice the rooms and twice the points takes four times as
-  long. The alternative is an index of the walls.
+- **With `--strongest`, should identical and alike tables be judged by the rows that are listed?**
+  Here they are, since rule 6 says "as printed", and a player hears only what the mixer plays. So
+  two points that differ only in echoes that were left out are flagged. The alternative is to
+  compare the full tables.
 
 ## Rules that must always hold
 1. Every echo bounces on real stretches of wall, and passes through none.
 2. A path that hits a corner exactly is handled the same way in both directions.
-3. Swapping source and listener preserves every delay, in whole audio samples.
-4. No echo is missing, none is listed twice, and none has more bounces than were asked for.
+3. Swapping source and listener preserves every delay, in whole audio samples, even with
+   `--strongest`.
+4. No echo is listed twice, and none has more bounces than were asked for. None is missing, unless
+   `--strongest N` is given and its table lists N rows of the same source, none of them weaker.
 5. A delay is the path's true travel time, rounded to the nearest sample.
 6. Listening points are flagged as identical exactly when their tables have the same rows as
    printed: source, delay, direction and energy.
@@ -19,6 +21,8 @@
 9. With `--alike`, two points that take part are listed exactly when their tables are alike,
    whichever comes first.
 10. A scene and options that an earlier version accepted print what they did.
+11. With `--strongest N`, a table lists at most N rows of each source. Each is one of the full
+    table's, unchanged, with its own bounces and in the same order.
 
 ## Other rules
 - Walls have no thickness, and reflect on both sides. Sound doesn't go through or bend around them.
@@ -33,6 +37,11 @@
 - Half a sample rounds up. Echoes that arrive in the same sample stay separate rows.
 - A bounce's place is rounded to the nearest thousandth of a step, and a half away from zero.
 - A table's rows are in order of source, as the scene lists them, then delay, direction and energy.
+- Where equal energies compete for `--strongest`'s last places, the earlier rows of the full table
+  win. Delay has to decide before direction does, or rule 3 would break.
+- `--strongest` chooses after the paths are traced, and treats one that hits a corner like any other.
+  Of two paths with the same energy and the same delay, a swap may list the other.
+- A clap's time may grow with the number of walls.
 - Listening points that hear nothing have identical tables, and are flagged. `--paths` doesn't
   change which are flagged.
 - A source or a listener on a wall is refused, as is a scene with no source or no listener.
