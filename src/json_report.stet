@@ -5,6 +5,7 @@ import ./acoustics { Bounces, Degrees, Energy, Meters, MetersPerSecond, SamplesP
 import ./bounces { Position }
 import ./likeness { Likeness }
 import ./scene { Scene }
+import ./strongest { Limit }
 import ./tables { Table, identical_groups }
 
 data Settings is Json {
@@ -12,6 +13,7 @@ data Settings is Json {
   speed: MetersPerSecond,
   rate: SamplesPerSecond,
   bounces: Bounces,
+  strongest: Limit?,
 }
 
 data Listener is Json { name: Text, x: Int, y: Int, echoes: List<Echo> }
@@ -28,11 +30,19 @@ pub fn write(
   scene: Scene,
   timing: Timing,
   bounces: Bounces,
+  strongest: Limit?,
   tables: [Table],
   alike: Likeness?,
   add: fn([u8]) fails io.Error,
 ) {
-  settings = Settings { step: timing.step, speed: timing.speed, rate: timing.rate, bounces }
+  settings = Settings {
+    step: timing.step,
+    speed: timing.speed,
+    rate: timing.rate,
+    bounces,
+    strongest,
+  }
+
   add("\{\"settings\":{json.encode(settings)},\n\"listeners\":[")
   for i, place in scene.listeners {
     var echoes = List<Echo>()

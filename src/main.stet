@@ -6,6 +6,7 @@ import ./acoustics { Bounces, MetersPerSecond, SamplesPerSecond, Timing }
 import ./json_report
 import ./likeness { Likeness }
 import ./scene
+import ./strongest { Limit }
 import ./tables
 import ./text_report
 import ./tolerances { Tolerance }
@@ -24,6 +25,7 @@ data Options {
   bounces: Bounces = 3,  // the most walls that an echo bounces off
   rate: SamplesPerSecond = 48_000,  // audio samples per second
   speed: MetersPerSecond = 343,  // the speed of sound, in meters per second
+  strongest: Limit?,  // list only the N rows of each source that have the most energy
   alike: Tolerance?,  // also flag pairs of tables whose rows differ by this much at most
   paths: Bool,  // also list where each echo bounces
   json: Bool,  // print JSON, for a game to load
@@ -38,12 +40,12 @@ Options is cli.Cli {
 
 // Either report is given the right tables for its scene, and for the options that were asked for.
 claim before text_report.write(plan, found, alike, _) { are_as_asked(found, alike, plan) }
-claim before json_report.write(plan, _, _, found, alike, _) { are_as_asked(found, alike, plan) }
+claim before json_report.write(plan, _, _, _, found, alike, _) { are_as_asked(found, alike, plan) }
 
 spec fn are_as_asked(found: [tables.Table], alike: Likeness?, plan: scene.Scene) -> Bool {
   any cli.read<Options>(_, _, _, _, _) returned options {
     timing = Timing { step: plan.step, speed: options.speed, rate: options.rate }
-    tables.are_right(found, plan, timing, options.bounces)
+    tables.are_right(found, plan, timing, options.bounces, options.strongest)
       and every table in found { (table.paths is not none) == options.paths }
       and if alike is some(likeness) {
         likeness.tables == found and options.alike == likeness.tolerance
@@ -66,11 +68,11 @@ fn main() -> u8 {
   plan = scene.parse(input) catch e { return report_error(1, e.message()) }
 
   timing = Timing { step: plan.step, speed: options.speed, rate: options.rate }
-  found = tables.build(plan, timing, options.bounces, options.paths)
+  found = tables.build(plan, timing, options.bounces, options.paths, options.strongest)
   alike = if options.alike is some(tolerance) { Likeness(found, tolerance) } else { none }
   io.with_stdout(add => {
     if options.json {
-      json_report.write(plan, timing, options.bounces, found, alike, add)
+      json_report.write(plan, timing, options.bounces, options.strongest, found, alike, add)
     } else {
       text_report.write(plan, found, alike, add)
     }

@@ -637,3 +637,163 @@ test "both reports list the pairs that a plain model finds, on random surveys" w
     expect pair_count > 500
   })
 }
+
+// Each wall absorbs a different share.
+const uneven_room = """
+  wall 0 0 10 0 0.6
+  wall 0 6 10 6 0.3
+  wall 0 0 0 6 0.2
+  wall 10 0 10 6 0.05
+  """
+
+test "--strongest lists the rows with the most energy, in their old order" with scenarios {
+  input = uneven_room + "\nsource bell 5 2\nlistener a 2 2"
+  expected = """
+    listener a at (2, 2): 3 paths
+    source  delay  direction    energy
+    bell       30         90  1.000000
+    bell       70        270  0.800000
+    bell      130         90  0.950000
+
+    no identical tables
+    """
+  with_tool(() => {
+    expect run_command("-b 1 -r 3430 --strongest 3", input: input) == prints(expected)
+  })
+}
+
+test "a clap's strongest rows keep their own bounces" with scenarios {
+  input = uneven_room + "\nclap me\nlistener a 2 1"
+  expected = """
+    listener a at (2, 1): 5 paths
+    source  delay  direction    energy  via
+    me          0       here  1.000000  direct
+    me         40        270  0.800000  (0, 1)
+    me        160         90  0.950000  (10, 1)
+    me        200         90  0.760000  (0, 1) (10, 1)
+    me        200        270  0.760000  (10, 1) (0, 1)
+
+    no identical tables
+    """
+  with_tool(() => {
+    expect run_command("-b 2 -r 3430 --strongest 5 --paths", input: input) == prints(expected)
+  })
+}
+
+test "each source has its own strongest rows, and the JSON has the setting" with scenarios {
+  input = """
+    wall 0 -10 0 10 0.5
+    wall 9 -10 9 10 0.25
+    source tap 3 4
+    clap me
+    source far 3 40
+    listener a 3 0
+    """
+  expected = [
+    `{"settings":{"step":1.000,"speed":343.000,"rate":3430,"bounces":1,"strongest":2},`,
+    `"listeners":[`,
+    `{"name":"a","x":3,"y":0,"echoes":[`
+      + `{"source":"tap","delay":40,"direction":0,"energy":1.000000,"via":[]},`
+      + `{"source":"tap","delay":126,"direction":72,"energy":0.750000,"via":[[9.000,2.000]]},`
+      + `{"source":"me","delay":0,"direction":null,"energy":1.000000,"via":[]},`
+      + `{"source":"me","delay":120,"direction":90,"energy":0.750000,"via":[[9.000,0.000]]},`
+      + `{"source":"far","delay":400,"direction":0,"energy":1.000000,"via":[]}]}`,
+    `],`,
+    `"identical":[]}`,
+  ].join("\n")
+  with_tool(() => {
+    expect run_command("-b 1 -r 3430 --strongest 2 --json --paths", input: input)
+      == prints(expected)
+  })
+}
+
+test "an echo is the strongest row where the direct sound is blocked" with scenarios {
+  input = """
+    wall -10 -3 10 -3 0.4
+    wall -10 6 10 6 0.1
+    wall 0 -1 0 1 0.2
+    source s -4 0
+    listener behind 4 0
+    listener near -2 0
+    listener outside -4 -9
+    """
+  expected = """
+    listener behind at (4, 0): 1 path
+    source  delay  direction    energy
+    s         144        326  0.900000
+
+    listener near at (-2, 0): 1 path
+    source  delay  direction    energy
+    s          20        270  1.000000
+
+    listener outside at (-4, -9): 0 paths
+
+    no identical tables
+    """
+  with_tool(() => {
+    expect run_command("-b 1 -r 3430 --strongest 1", input: input) == prints(expected)
+  })
+}
+
+test "an area's points drop a faint echo, though it comes first" with scenarios {
+  input = """
+    wall 0 -5 0 5 0.1
+    wall 9 -5 9 5 0.1
+    wall 0 1 9 1 0.7
+    clap me
+    area p 3 0 5 0 1
+    """
+  expected = """
+    listener p:3,0 at (3, 0): 3 paths
+    source  delay  direction    energy
+    me          0       here  1.000000
+    me          6        270  0.900000
+    me         12         90  0.900000
+
+    listener p:4,0 at (4, 0): 3 paths
+    source  delay  direction    energy
+    me          0       here  1.000000
+    me          8        270  0.900000
+    me         10         90  0.900000
+
+    listener p:5,0 at (5, 0): 3 paths
+    source  delay  direction    energy
+    me          0       here  1.000000
+    me          8         90  0.900000
+    me         10        270  0.900000
+
+    no identical tables
+    """
+  with_tool(() => {
+    expect run_command("-b 1 -r 343 --strongest 3", input: input) == prints(expected)
+  })
+}
+
+test "a source with fewer rows than the limit keeps them all" with scenarios {
+  input = uneven_room + "\nsource bell 5 2\nlistener a 2 2"
+  expected = [
+    `{"settings":{"step":1.000,"speed":343.000,"rate":3430,"bounces":1,"strongest":1000000},`,
+    `"listeners":[`,
+    `{"name":"a","x":2,"y":2,"echoes":[`
+      + `{"source":"bell","delay":30,"direction":90,"energy":1.000000},`
+      + `{"source":"bell","delay":50,"direction":143,"energy":0.400000},`
+      + `{"source":"bell","delay":70,"direction":270,"energy":0.800000},`
+      + `{"source":"bell","delay":85,"direction":21,"energy":0.700000},`
+      + `{"source":"bell","delay":130,"direction":90,"energy":0.950000}]}`,
+    `],`,
+    `"identical":[]}`,
+  ].join("\n")
+  with_tool(() => {
+    expect run_command("-b 1 -r 3430 --strongest 1000000 --json", input: input) == prints(expected)
+  })
+}
+
+test "a bad --strongest exits with 2, and is named" with scenarios {
+  with_tool(() => {
+    for value in ["0", "1000001", "", "-1", "2.5", "1e3", "all", "99999999999999999999"] {
+      ran = run_command("--strongest {value}", input: "clap me\nlistener a 0 0\n")
+      expect ran is CommandResult { exit_code: 2, stdout: "", .. }
+      expect ran.stderr.contains("--strongest")
+    }
+  })
+}

@@ -6,6 +6,7 @@ import ./bounces { Bounce }
 import ./echoes { Echo, Sound }
 import ./hearing { Hearing }
 import ./scene { Place, Scene, Source }
+import ./strongest { Limit }
 
 // All that a player can hear of an echo. `source` is a position in the scene's list of sources.
 pub data Row { source: Size, delay: Int, direction: Degrees?, energy: Energy }
@@ -25,32 +26,33 @@ pub spec fn are_in_order(rows: [Row]) -> Bool {
   }
 }
 
-// Adds the next source's echoes.
-fn Table.add(edit self, source: Size, heard: [Echo]) {
+// Adds the next source's echoes, or with a limit just the strongest.
+fn Table.add(edit self, source: Size, take heard: List<Echo>, limit: Limit?) {
   proved require @is_well_formed(source, @paths is not none)
   claim @is_well_formed(source + 1, (old @paths) is not none)
   claim every rule: Hearing {
-    if rule.is_exactly(heard) and are_in_order(old @rows) { are_in_order(@rows) }
+    if rule.is_exactly(old heard) and are_in_order(old @rows) { are_in_order(@rows) }
   }
 
   claim every rule: Hearing {
-    if rule.is_exactly(heard) { @follows(source, rule) }
+    if rule.is_exactly(old heard) { @follows(source, rule, limit) }
   }
 
   claim every earlier in 0..source {
     every rule: Hearing {
-      if (old self).follows(earlier, rule) { @follows(earlier, rule) }
+      if (old self).follows(earlier, rule, limit) { @follows(earlier, rule, limit) }
     }
   }
 
-  for echo in heard {
+  kept = strongest.keep(heard, limit)
+  for echo in kept {
     invariant @is_well_formed(source + 1, (old @paths) is not none)
 
     @rows.push(Row { source, delay: echo.delay, direction: echo.direction, energy: echo.energy })
     if edit @paths is some(paths) { paths.push(echo.bounces) }
   }
 
-  prove @lists_at(old @rows.size, source, heard)
+  prove @lists_at(old @rows.size, source, kept)
 }
 
 // Returns a table for each of the scene's listeners, in order.
@@ -59,8 +61,9 @@ pub fn build(
   timing: Timing,
   max_bounces: Bounces,
   keeps_paths: Bool = false,
+  limit: Limit? = none,
 ) -> List<Table> {
-  claim are_right(result, scene, timing, max_bounces)
+  claim are_right(result, scene, timing, max_bounces, limit)
   claim every table in result { table.is_well_formed(scene.sources.size, keeps_paths) }
   claim every table in result { are_in_order(table.rows) }
 
@@ -73,6 +76,7 @@ pub fn build(
         tables[j].follows(
           done,
           hearing_in(scene, timing, max_bounces, scene.sources[done], scene.listeners[j]),
+          limit,
         )
       }
     }
@@ -91,6 +95,7 @@ pub fn build(
           tables[j].follows(
             done,
             hearing_in(scene, timing, max_bounces, scene.sources[done], scene.listeners[j]),
+            limit,
           )
         }
       }
@@ -102,7 +107,7 @@ pub fn build(
         Sound(scene.walls, listener.point, timing, max_bounces).heard_at(listener.point)
       }
 
-      table.add(source, heard)
+      table.add(source, heard, limit)
     })
   }
 
@@ -147,7 +152,7 @@ pub fn identical_groups(tables: [Table]) -> List<List<Int>> {
 // Take a source's rows in a listener's table. With the two swapped, in this scene or another with
 // the same walls, the rows have the same delays.
 pub proof fn swapping_keeps_the_delays(rule: Hearing, there: Table, a: Size, back: Table, b: Size) {
-  require there.follows(a, rule), back.follows(b, rule.swapped())
+  require there.follows(a, rule, none), back.follows(b, rule.swapped(), none)
   claim there.delays_from(a) == back.delays_from(b)
 
   prove every heard: List<Echo> {

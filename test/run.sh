@@ -38,6 +38,7 @@ expect_text out usage
 expect_text out 'clap NAME'
 expect_text out 'area NAME X1 Y1 X2 Y2 EVERY'
 expect_text out '--alike SAMPLES,DEGREES,PERCENT'
+expect_text out '--strongest N'
 
 if [ -c /dev/full ]; then
   expect_exit 3 sh -c '"$PROGRAM" in > /dev/full'

@@ -33,11 +33,14 @@ spec fn Table.lists_at(self, start: Int, source: Int, heard: [Echo]) -> Bool {
     and (every at in start + heard.size..@rows.size { @rows[at].source > source })
 }
 
-// Whether the table's rows for this source are exactly the echoes that the rule calls for.
-pub spec fn Table.follows(self, source: Int, rule: Hearing) -> Bool {
+// Whether the table's rows for this source are exactly the echoes that the rule calls for, less
+// those that the limit leaves out.
+pub spec fn Table.follows(self, source: Int, rule: Hearing, limit: Limit?) -> Bool {
   opaque
   any heard: List<Echo> {
-    rule.is_exactly(heard) and any start: Int { @lists_at(start, source, heard) }
+    rule.is_exactly(heard) and any kept: List<Echo> {
+      strongest.are_kept(kept, heard, limit) and any start: Int { @lists_at(start, source, kept) }
+    }
   }
 }
 
@@ -59,11 +62,17 @@ spec fn hearing_in(
 }
 
 // Whether each listener has a table, with just what it hears of each source.
-pub spec fn are_right(tables: [Table], scene: Scene, timing: Timing, max_bounces: Bounces) -> Bool {
+pub spec fn are_right(
+  tables: [Table],
+  scene: Scene,
+  timing: Timing,
+  max_bounces: Bounces,
+  limit: Limit?,
+) -> Bool {
   tables.size == scene.listeners.size and every i, listener in scene.listeners {
     (every row in tables[i].rows { row.source < scene.sources.size })
       and every source, place in scene.sources {
-        tables[i].follows(source, hearing_in(scene, timing, max_bounces, place, listener))
+        tables[i].follows(source, hearing_in(scene, timing, max_bounces, place, listener), limit)
       }
   }
 }
@@ -75,7 +84,7 @@ pub spec fn Table.delays_from(self, source: Int) -> [Int] {
 spec fn delays_of(heard: [Echo]) -> [Int] { heard.map(echo => echo.delay) }
 
 proof fn rows_have_the_delays(table: Table, source: Int, rule: Hearing) {
-  require table.follows(source, rule)
+  require table.follows(source, rule, none)
   claim any heard: List<Echo> {
     rule.is_exactly(heard) and table.delays_from(source) == delays_of(heard)
   }
