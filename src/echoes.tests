@@ -2,6 +2,7 @@ import random
 import ./grid { Absorption }
 import ./model
 import ./samples { at, room, wall }
+import ./strongest
 
 // A sample is a thousandth of a step, so a delay reads as a distance.
 const timing = Timing { step: 1, speed: 1, rate: 1000 }
@@ -158,6 +159,21 @@ test "swapping source and listener keeps every delay and energy" (seed: u64, max
       there = sounds[i].heard_at(b).map(echo => (echo.delay, echo.energy))
       back = sounds[j].heard_at(a).map(echo => (echo.delay, echo.energy))
       expect there.sorted() == back.sorted()
+    }
+  }
+}
+
+test "a swap keeps the delays of the strongest echoes" (seed: u64, max_bounces: Bounces) {
+  plan = random_plan(seed)
+  sounds = plan.points.map(point => Sound(plan.walls, point, timing, max_bounces))
+  for i, a in plan.points {
+    for j, b in plan.points[..i] {
+      there = sounds[i].heard_at(b)
+      back = sounds[j].heard_at(a)
+      for limit in [1, 2, 3, 4, 7, 20] {
+        expect strongest.keep(there, limit).map(echo => echo.delay)
+          == strongest.keep(back, limit).map(echo => echo.delay)
+      }
     }
   }
 }

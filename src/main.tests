@@ -797,3 +797,60 @@ test "a bad --strongest exits with 2, and is named" with scenarios {
     }
   })
 }
+
+// Counts the rows that outrank each one, which is slow but needs no sorting.
+fn trimmed(full: Report, limit: Int) -> Report {
+  var listeners = List<Listener>(), names_by_rows = Map<List<Echo>, List<Text>>()
+  for listener in full.listeners {
+    var echoes = List<Echo>()
+    for at, echo in listener.echoes {
+      ahead = listener.echoes[..at].count(
+        other => other.source == echo.source and other.energy >= echo.energy
+      )
+        + listener.echoes[at..].count(
+          other => other.source == echo.source and other.energy > echo.energy
+        )
+      if ahead < limit { echoes.push(echo) }
+    }
+
+    rows = echoes.map(echo => Echo { ..echo, via: none })
+    names_by_rows.get_or_insert(rows, []).push(listener.name)
+    listeners.push(Listener { ..listener, echoes })
+  }
+
+  Report { listeners, identical: names_by_rows.values().filter(names => names.size > 1) }
+}
+
+test "both reports read back as the full tables trimmed, on random scenes" with scenarios {
+  with_tool(() => {
+    for seed in 0..30 {
+      input = random_scene(u64(seed)) + "clap me\n"
+      limit = [1, 2, 3, 7, 25][seed % 5]
+      options = "-b {seed % 9}" + if seed % 2 == 0 { " --paths" } else { "" }
+      full = json.decode<Report>(run_command("{options} --json", input: input).stdout)
+      expected = trimmed(full, limit)
+      limited = "{options} --strongest {limit}"
+      expect read_text_report(run_command(limited, input: input).stdout) == expected
+      expect json.decode<Report>(run_command("{limited} --json", input: input).stdout) == expected
+    }
+  })
+}
+
+// Each point has a hard wall to its north, and only `a` has a curtain to its south.
+test "tables are identical or alike by the rows that are listed" with scenarios {
+  input = """
+    wall -1 1 11 1 0.1
+    wall 19 1 21 1 0.15
+    wall -1 -1 1 -1 0.9
+    clap me
+    listener a 0 0
+    listener b 10 0
+    listener c 20 0
+    """
+  with_tool(() => {
+    expect run_command("--alike 0,0,10", input: input).stdout
+      .ends_with("\n\nno identical tables\nalike tables: b c\n")
+    expect run_command("--alike 0,0,10 --strongest 2", input: input).stdout
+      .ends_with("\n\nidentical tables: a b\nalike tables: a c\n")
+  })
+}
