@@ -26,3 +26,11 @@ test "$(grep -c '^alike' out)" = $((2 * 500 * 499 + 2 * 499 * 499))
 grep -qx 'no identical tables' out
 grep -qx 'alike tables: a:20,30 b:120,30' out
 test "$(grep -cx 'alike tables: a:20,30 b:130,20' out)" = 0
+
+# With 8 bounces, each of these 10,000 points has 145 rows. All four walls absorb alike, so the
+# strongest 13 are those with up to 2 bounces. Only the first line, with the settings, differs.
+{ echo 'clap me'; room plain 0 101; } > plain
+"$PROGRAM" plain --json --paths --bounces 8 --strongest 13 > strongest
+"$PROGRAM" plain --json --paths --bounces 2 > nearest
+test "$(grep -c '^{"name"' strongest)" = 10000
+sed '1s/"bounces":8,"strongest":13/"bounces":2/' strongest | cmp - nearest
