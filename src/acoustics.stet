@@ -1,4 +1,6 @@
 // Turns a path into what a listener hears: when, from where, and how much of it.
+part proofs/shares
+
 import ./grid { Absorption }
 import ./routes { Offset }
 

@@ -1,4 +1,6 @@
 // Reads the bounces off a traced path: where each is, and how much it absorbs.
+part proofs/turns
+
 import ./grid { Absorption, Heading, Point, Wall }
 import ./rays { Leg }
 import ./routes { Offset, Stretch }
