@@ -69,6 +69,8 @@ pub spec fn Hearing.swapped(self) -> Hearing {
   Hearing { ..self, source: @listener, listener: @source }
 }
 
+pub spec fn delays_of(heard: [Echo]) -> [Int] { heard.map(echo => echo.delay) }
+
 // Swapping source and listener gives the same list of delays.
 pub proof fn swapping_keeps_every_delay(rule: Hearing, there: [Echo], back: [Echo]) {
   require rule.is_exactly(there), rule.swapped().is_exactly(back)

@@ -1,8 +1,16 @@
 // Chooses which of a source's echoes to list, when a game can play only so many.
+part proofs/ranks
+
 import ./echoes { Echo }
+import ./hearing { Arrival, Hearing, arrivals, delays_of }
 
 // The most rows that a table lists of one source.
 pub type Limit = Int where 1 <= it <= 1_000_000
+
+// Whether `kept` is what the limit leaves of the echoes that the rule calls for.
+pub spec fn are_listed(kept: [Echo], rule: Hearing, limit: Limit?) -> Bool {
+  any heard: List<Echo> { rule.is_exactly(heard) and are_kept(kept, heard, limit) }
+}
 
 // Whether `kept` is what the limit leaves of `heard`. With no limit, that's all of it.
 pub spec fn are_kept(kept: [Echo], heard: [Echo], limit: Limit?) -> Bool {
@@ -54,4 +62,23 @@ pub fn keep(take heard: List<Echo>, limit: Limit?) -> List<Echo> {
   kept = positions.map(at => copy heard[at])
   prove are_at(kept, heard, positions)
   kept
+}
+
+// With source and listener swapped, the echoes that are listed have the same delays.
+pub proof fn swapping_keeps_the_delays(rule: Hearing, limit: Limit?, there: [Echo], back: [Echo]) {
+  require are_listed(there, rule, limit), are_listed(back, rule.swapped(), limit)
+  claim delays_of(there) == delays_of(back)
+
+  prove every heard: List<Echo> {
+    every heard_back: List<Echo> {
+      if rule.is_exactly(heard)
+          and rule.swapped().is_exactly(heard_back)
+          and are_kept(there, heard, limit)
+          and are_kept(back, heard_back, limit) {
+        delays_of(there) == delays_of(back)
+      }
+    }
+  } by {
+    same_delays_are_kept(rule, limit, heard, there, heard_back, back)
+  }
 }

@@ -4,9 +4,9 @@ part proofs/rows
 import ./acoustics { Bounces, Degrees, Energy, Timing }
 import ./bounces { Bounce }
 import ./echoes { Echo, Sound }
-import ./hearing { Hearing }
+import ./hearing { Hearing, delays_of }
 import ./scene { Place, Scene, Source }
-import ./strongest { Limit }
+import ./strongest { Limit, are_listed }
 
 // All that a player can hear of an echo. `source` is a position in the scene's list of sources.
 pub data Row { source: Size, delay: Int, direction: Degrees?, energy: Energy }
@@ -150,22 +150,29 @@ pub fn identical_groups(tables: [Table]) -> List<List<Int>> {
 }
 
 // Take a source's rows in a listener's table. With the two swapped, in this scene or another with
-// the same walls, the rows have the same delays.
-pub proof fn swapping_keeps_the_delays(rule: Hearing, there: Table, a: Size, back: Table, b: Size) {
-  require there.follows(a, rule, none), back.follows(b, rule.swapped(), none)
+// the same walls and limit, the rows have the same delays.
+pub proof fn swapping_keeps_the_delays(
+  rule: Hearing,
+  limit: Limit?,
+  there: Table,
+  a: Size,
+  back: Table,
+  b: Size,
+) {
+  require there.follows(a, rule, limit), back.follows(b, rule.swapped(), limit)
   claim there.delays_from(a) == back.delays_from(b)
 
-  prove every heard: List<Echo> {
-    every heard_back: List<Echo> {
-      if rule.is_exactly(heard) and rule.swapped().is_exactly(heard_back) {
-        delays_of(heard) == delays_of(heard_back)
+  prove every kept: List<Echo> {
+    every kept_back: List<Echo> {
+      if are_listed(kept, rule, limit) and are_listed(kept_back, rule.swapped(), limit) {
+        delays_of(kept) == delays_of(kept_back)
       }
     }
   } by {
-    hearing.swapping_keeps_every_delay(rule, heard, heard_back)
+    strongest.swapping_keeps_the_delays(rule, limit, kept, kept_back)
   }
 
   // Each table's rows have the delays of such a list.
-  rows_have_the_delays(there, a, rule)
-  rows_have_the_delays(back, b, rule.swapped())
+  rows_have_the_delays(there, a, rule, limit)
+  rows_have_the_delays(back, b, rule.swapped(), limit)
 }

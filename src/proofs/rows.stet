@@ -37,10 +37,8 @@ spec fn Table.lists_at(self, start: Int, source: Int, heard: [Echo]) -> Bool {
 // those that the limit leaves out.
 pub spec fn Table.follows(self, source: Int, rule: Hearing, limit: Limit?) -> Bool {
   opaque
-  any heard: List<Echo> {
-    rule.is_exactly(heard) and any kept: List<Echo> {
-      strongest.are_kept(kept, heard, limit) and any start: Int { @lists_at(start, source, kept) }
-    }
+  any kept: List<Echo> {
+    are_listed(kept, rule, limit) and any start: Int { @lists_at(start, source, kept) }
   }
 }
 
@@ -81,12 +79,10 @@ pub spec fn Table.delays_from(self, source: Int) -> [Int] {
   @rows.filter(row => row.source == source).map(row => row.delay)
 }
 
-spec fn delays_of(heard: [Echo]) -> [Int] { heard.map(echo => echo.delay) }
-
-proof fn rows_have_the_delays(table: Table, source: Int, rule: Hearing) {
-  require table.follows(source, rule, none)
-  claim any heard: List<Echo> {
-    rule.is_exactly(heard) and table.delays_from(source) == delays_of(heard)
+proof fn rows_have_the_delays(table: Table, source: Int, rule: Hearing, limit: Limit?) {
+  require table.follows(source, rule, limit)
+  claim any kept: List<Echo> {
+    are_listed(kept, rule, limit) and table.delays_from(source) == delays_of(kept)
   }
 
   prove every heard: List<Echo> {
