@@ -44,6 +44,7 @@ A scene's areas may have 250,000 points in all, counting those on walls.
 | `-b`, `--bounces N` | The most walls that an echo bounces off, from 0 to 8 (3) |
 | `-r`, `--rate N` | Audio samples per second (48000) |
 | `--speed N` | The speed of sound, in meters per second (343) |
+| `--strongest N` | List only the N rows of each source that have the most energy, from 1 to 1000000 |
 | `--alike SAMPLES,DEGREES,PERCENT` | Also flag pairs of tables that nearly match. These are whole numbers from 0, up to 1000000, 180 and 100 |
 | `--paths` | Also list where each echo bounces, from the source on |
 | `--json` | Print one JSON object, with `settings`, `listeners`, `identical` and, with `--alike`, `alike` |
@@ -93,6 +94,26 @@ close. Likeness doesn't chain, so it's listed in pairs, in the scene's order. Of
 tables, only the first point takes part. If there's no pair, the last line is `no alike tables`. In
 JSON, the pairs are `"alike":[["A","B"]]`.
 
+## Keeping the strongest echoes
+If a game's mixer can play only so many echoes of a sound, `--strongest N` lists just the N rows of
+each source that have the most energy, as printed. The direct sound counts as a row, and a clap as a
+source. The rows keep their order and their bounces, and the heading counts those that are listed.
+
+    $ out/echoes examples/offices.txt --bounces 1 --strongest 4
+    listener west:10,10 at (10, 10): 4 paths
+    source  delay  direction    energy
+    me          0       here  1.000000
+    me        280        180  0.900000
+    me        280        270  0.800000
+    me        840          0  0.900000
+    ...
+
+Where equal energies compete for the last places, the rows that come first in the full table win:
+the shorter delay, and then the smaller direction. Above, the 0.8 at 280 samples beat the one at 560.
+
+Tables are identical or alike by the rows that are listed, since those are all that a player hears.
+So more points may be flagged than without the option. In JSON, `settings` also has `"strongest":N`.
+
 ## Time and memory
 The time grows with the number of walls times the number of echoes, and the listeners are shared
 among the cores. On one core, with about 1,000 walls, 20 sources and 10,000 listeners, a level of
@@ -108,17 +129,25 @@ It takes longer if most points have nearly the same delays, as with a very wide 
 
 The tables are held in memory, at about 100 bytes a row without `--paths`. The alike pairs aren't.
 
+`--strongest` saves memory and output, but every echo is still traced. With 8 bounces and
+`--strongest 16`, a clap at 10,000 points in one room is 11 MB of JSON in place of 93. At 250,000
+points it takes about 12 seconds and 380 MB of memory.
+
 ## What's proved, and what's tested
 Paths and delays are worked out in whole numbers, with no tolerances. Call a path *audible* if it
 bounces on real stretches of wall, passes through none, has no more bounces than were asked for, and
 has none off a wall that absorbs everything. src/hearing.stet states this rule.
 
 These are proved of the tables that main hands to either report:
-- A listener's table has one row for each audible path from each source, and no other row. For a
-  clap, those are the paths from a source at the listener's own point.
+- A listener's full table has one row for each audible path from each source, and no other row. For
+  a clap, those are the paths from a source at the listener's own point.
+- Without `--strongest`, the table is the full one. With it, the table has N of each source's rows,
+  or all if there are fewer, unchanged, once each and in the same order. Each is stronger than every
+  row of its source that's left out, or as strong and earlier in the full table.
 - A row's delay is that path's travel time, rounded to the nearest sample. Its energy is what that
   path's walls leave, rounded up to a millionth. Its direction is worked out from the same path.
-- Swapping source and listener gives the same list of delays.
+- Swapping source and listener gives the same list of delays, with or without `--strongest`. In the
+  full tables, each delay also has the same energies.
 - A corner does the same to a path in both directions. The flat face of a wall always reflects it,
   and an inside corner always sends it back.
 - Rows are in order of source, delay, direction and energy. With `--paths`, each row has its own
@@ -142,7 +171,6 @@ that finish, and don't rule out a panic. These are checked at run time:
 These are only tested:
 - Turning a path's direction into degrees, which uses floating point. The tests compare with a plain
   model on random floor plans.
-- That a swap keeps the energies.
 - Reading the scene and the options, and that a good scene is accepted. That includes an area's corners,
   its points' names and place among the listeners, and that only those on walls are skipped.
 - Printing the tables, the groups and the pairs, as text or JSON. Both are read back on random scenes.
