@@ -120,6 +120,7 @@ pub proof fn swapping_keeps_every_arrival(rule: Hearing, there: [Echo], back: [E
   prove every arrival: Arrival {
     arrivals(there).count_of(arrival) == arrivals(back).count_of(arrival)
   } by {
+    // Neither list has more of them than the other.
     comes_back_as_often(rule, there, back, arrival)
     comes_back_as_often(rule.swapped(), back, there, arrival)
   }

@@ -30,10 +30,7 @@ pub spec fn are_in_order(rows: [Row]) -> Bool {
 fn Table.add(edit self, source: Size, take heard: List<Echo>, limit: Limit?) {
   proved require @is_well_formed(source, @paths is not none)
   claim @is_well_formed(source + 1, (old @paths) is not none)
-  claim every rule: Hearing {
-    if rule.is_exactly(old heard) and are_in_order(old @rows) { are_in_order(@rows) }
-  }
-
+  claim if strongest.is_by_delay(old heard) and are_in_order(old @rows) { are_in_order(@rows) }
   claim every rule: Hearing {
     if rule.is_exactly(old heard) { @follows(source, rule, limit) }
   }

@@ -1,7 +1,7 @@
 // Which delays are kept depends only on the echoes' delays and energies, which a swap leaves alone.
 part of strongest
 
-spec fn is_by_delay(heard: [Echo]) -> Bool { heard.sorted((a, b) => a.delay < b.delay) }
+pub spec fn is_by_delay(heard: [Echo]) -> Bool { heard.sorted((a, b) => a.delay < b.delay) }
 
 // Whether `a` is stronger than `b`, or as strong and sooner. `or_ties` also allows it to be equal.
 spec fn leads(a: Arrival, b: Arrival, or_ties: Bool) -> Bool {
@@ -27,8 +27,6 @@ proof fn same_delays_are_kept(
   if limit is some(most) {
     hearing.swapping_keeps_every_arrival(rule, there, back)
     same_arrivals_are_kept(there, kept_there, back, kept_back, most)
-    kept_echoes_stay_in_order(kept_there, there, most)
-    kept_echoes_stay_in_order(kept_back, back, most)
     same_arrivals_have_the_same_delays(kept_there, kept_back)
   } else {
     hearing.swapping_keeps_every_delay(rule, there, back)
@@ -46,12 +44,12 @@ proof fn same_arrivals_are_kept(
   require are_kept(kept_a, a, limit), are_kept(kept_b, b, limit)
   claim is_permutation(arrivals(kept_a), arrivals(kept_b))
 
-  permutation_size(arrivals(a), arrivals(b))
   prove every arrival: Arrival {
     every or_ties: Bool {
       leader_count(kept_a, arrival, or_ties) == leader_count(kept_b, arrival, or_ties)
     }
   } by {
+    // Both keep their leaders up to the limit, and had as many to begin with.
     leaders_are_kept_first(kept_a, a, limit, arrival, or_ties)
     leaders_are_kept_first(kept_b, b, limit, arrival, or_ties)
     same_arrivals_have_as_many_leaders(a, b, arrival, or_ties)
@@ -60,6 +58,7 @@ proof fn same_arrivals_are_kept(
   prove every arrival: Arrival {
     arrivals(kept_a).count_of(arrival) == arrivals(kept_b).count_of(arrival)
   } by {
+    // In each list, the counts with and without ties differ by the copies of this arrival.
     ties_are_the_difference(kept_a, arrival)
     ties_are_the_difference(kept_b, arrival)
   }
@@ -97,9 +96,6 @@ proof fn leaders_are_kept_first(
     }
   } by {
     leaders_are_kept_or_left_out(kept, heard, positions, arrival, or_ties)
-    prove if leader_count(kept, arrival, or_ties) != leader_count(heard, arrival, or_ties) {
-      every echo in kept { leads(Arrival.of(echo), arrival, or_ties) }
-    }
   }
 }
 
@@ -128,11 +124,6 @@ proof fn leaders_are_kept_or_left_out(
       or_ties,
     )
   }
-}
-
-proof fn kept_echoes_stay_in_order(kept: [Echo], heard: [Echo], limit: Limit) {
-  require are_kept(kept, heard, limit), is_by_delay(heard)
-  claim is_by_delay(kept)
 }
 
 proof fn same_arrivals_have_the_same_delays(a: [Echo], b: [Echo]) {

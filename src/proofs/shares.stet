@@ -17,13 +17,9 @@ proof fn reordering_keeps_a_share(a: [Absorption], b: [Absorption]) {
   require is_permutation(a, b)
   claim share_after(a) == share_after(b)
 
-  if a.last() is some(last) {
-    prove b.has(last)
-    if b.find(last) is some(at) {
-      any_bounce_can_come_last(b[..at], last, b[at + 1..])
-      prove b == b[..at] + [last] + b[at + 1..]
-      reordering_keeps_a_share(a[..a.size - 1], b[..at] + b[at + 1..])
-    }
+  if a.last() is some(last) and b.find(last) is some(at) {
+    any_bounce_can_come_last(b[..at], last, b[at + 1..])
+    reordering_keeps_a_share(a[..a.size - 1], b[..at] + b[at + 1..])
   }
 }
 

@@ -30,7 +30,6 @@ pub proof fn way_back_absorbs_the_same(
   prove every i in 1..legs.size {
     agree_on_turn(absorptions(there), absorptions(back), legs, i)
   } by {
-    prove rays.bounces_into(stretch.walls(walls), legs[i - 1], legs[i])
     turn_absorbs_the_same(stretch.walls(walls), stretch, legs, legs_back, there, back, i)
   }
 
