@@ -134,18 +134,22 @@ The tables are held in memory, at about 100 bytes a row without `--paths`. The a
 points it takes about 12 seconds and 380 MB of memory.
 
 ## What's proved, and what's tested
-Paths and delays are worked out in whole numbers, with no tolerances. Call a path *audible* if it
-bounces on real stretches of wall, passes through none, has no more bounces than were asked for, and
-has none off a wall that absorbs everything. src/hearing.stet states this rule.
+Paths and delays are worked out exactly, in whole numbers. Call a path *audible* if:
+- it bounces on real stretches of wall, and passes through none;
+- it doesn't graze a wall, by touching a free end or an outside corner, or by running along the wall;
+- it has no more bounces than were asked for, counting an inside corner as two;
+- it has no bounce off a wall that absorbs everything.
 
-These are proved of the tables that main hands to either report:
+So even the direct sound is dropped if it grazes a wall. src/hearing.stet states this rule.
+
+These are proved of the tables:
 - A listener's full table has one row for each audible path from each source, and no other row. For
   a clap, those are the paths from a source at the listener's own point.
-- Without `--strongest`, the table is the full one. With it, the table has N of each source's rows,
-  or all if there are fewer, unchanged, once each and in the same order. Each is stronger than every
-  row of its source that's left out, or as strong and earlier in the full table.
-- A row's delay is that path's travel time, rounded to the nearest sample. Its energy is what that
-  path's walls leave, rounded up to a millionth. Its direction is worked out from the same path.
+- Without `--strongest`, the table is the full one. With it, the table keeps N of each source's rows,
+  or all if there are fewer. They're unchanged, and in the same order. No row is left out in favor of
+  a weaker one of the same source, and a tie goes to the earlier row.
+- A row's delay is its path's travel time, rounded to the nearest sample. Its energy is what the
+  path's walls leave, rounded up to a millionth. Where walls overlap, the most absorbent counts.
 - Swapping source and listener gives the same list of delays, with or without `--strongest`. In the
   full tables, each delay also has the same energies.
 - A corner does the same to a path in both directions. The flat face of a wall always reflects it,
@@ -153,24 +157,26 @@ These are proved of the tables that main hands to either report:
 - Rows are in order of source, delay, direction and energy. With `--paths`, each row has its own
   path's bounces, in order from the source, and placed to the nearest thousandth of a step.
 
-It's also proved that listening points are grouped exactly when their tables have the same rows, with
-none named twice, and that no scene is accepted with a source or a listener on a wall. An area's
-rectangle is proved to yield just the points at its spacing, in order, and as many as were counted.
+These are proved of the points that are flagged. With `--strongest`, only the rows that are kept count.
+- Points are grouped as identical exactly when their tables have the same rows. None is named twice.
+- `--alike` pairs a point with exactly the later points whose tables are alike with its own, once
+  each and in order. Of a group of identical tables, only the first point takes part.
+- Whether two tables are alike doesn't depend on which comes first. src/tolerances.stet and
+  src/pairings.stet state what close and alike mean.
 
-For `--alike`, it's proved that the points found for each point are exactly the later ones whose
-tables are alike with its own, where both take part, once each and in order. The comparison is of
-the scene's tables, with the tolerance that was read, and likeness is the same whichever table comes
-first. src/tolerances.stet and src/pairings.stet state what close and alike mean.
-
-The proofs start at the scene that was read, and stop before anything is printed. They cover runs
-that finish, and don't rule out a panic. These are checked at run time:
-- Overflow. Tests at the limits of the grid don't reach it.
-- The number of an echo's bounces. The mirroring is proved to miss no path, but not to propose only
-  good ones, so each is traced and its bounces are counted.
+These are proved of the scene:
+- No scene is accepted with a source or a listener on a wall.
+- An area's rectangle is filled with just the points at its spacing, in order.
 
 These are only tested:
-- Turning a path's direction into degrees, which uses floating point. The tests compare with a plain
-  model on random floor plans.
+- A row's direction. It's proved to come from the row's own path, but not to be the right number of
+  degrees. That uses floating point, and is compared with a plain model on random floor plans.
 - Reading the scene and the options, and that a good scene is accepted. That includes an area's corners,
   its points' names and place among the listeners, and that only those on walls are skipped.
-- Printing the tables, the groups and the pairs, as text or JSON. Both are read back on random scenes.
+- Printing every table, group and pair under the right names, as text or JSON. Both are read back on
+  random scenes.
+
+The proofs cover runs that finish. They don't rule out a crash, or say how long a run takes. Two
+things are checked as the program runs:
+- A number that overflows would stop the program. None does in tests at the limits of the grid.
+- Each echo's bounces are counted, and one with too many would be dropped.
