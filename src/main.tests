@@ -296,6 +296,39 @@ test "a mistake in the scene exits with 1, and any other with 2" with scenarios 
   })
 }
 
+test "a wall that's hidden in a comment is refused, with its line as LFs count it" with scenarios {
+  (options, input, line_number) = each(
+    ("", "# divider\rwall 3 0 3 9 0.1\nsource s 0 4\nlistener l 6 4\n", 1),
+    ("", "source s 0 4\n# divider\u{2028}wall 3 0 3 9 0.1\nlistener l 6 4\n", 2),
+    (
+      "--json",
+      "source s 0 4\r\nlistener l 6 4\r\nwall 0 9 6 9 0.1 # north\r\r  wall 3 0 3 9 0.1\r\n",
+      3,
+    ),
+  )
+  with_tool(() => {
+    expect run_command(options, input: input) == CommandResult {
+      exit_code: 1,
+      stderr: "echoes: line {line_number}: this comment hides text after a line break that isn't LF\n",
+    }
+  })
+}
+
+test "a break that hides nothing is read as it always was" with scenarios {
+  input = "# a yard\r\r\nwall 0 8 6 8 0.1 # north\r \t\nsource s\r0 4\r\nlistener l 6 4 # last\r"
+  expected = """
+    listener l at (6, 4): 2 paths
+    source  delay  direction    energy
+    s          60        270  1.000000
+    s         100        323  0.900000
+
+    no identical tables
+    """
+  with_tool(() => {
+    expect run_command("-b 1 -r 3430", input: input) == prints(expected)
+  })
+}
+
 test "a reader that goes away ends the tool with 141" with scenarios {
   with_tool(() => {
     process = start_command("cliff")
