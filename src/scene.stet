@@ -34,6 +34,7 @@ spec fn is_off_walls(walls: [Wall], point: Point) -> Bool {
 
 pub table Problem  | message: Str {
   not_utf8         | "this isn't UTF-8 text"
+  hidden_text      | "this comment hides text after a line break that isn't LF"
   unknown_word     | "expected step, wall, source, clap, listener or area"
   bad_step         | "expected step METERS, from 0.001 to 100, with at most 3 decimal places"
   second_step      | "the step was already given"

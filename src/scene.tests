@@ -206,6 +206,77 @@ test "any areas and listeners are read in order, around a wall that's given late
   }
 }
 
+// What a comment may be made of. An editor begins a new line at a break.
+const line_breaks: List<Text> = ["\r", "\u{b}", "\u{c}", "\u{85}", "\u{2028}", "\u{2029}"]
+const blanks: List<Text> = [" ", "\t"]
+
+const other_texts: List<Text> = [
+  "wall 3 0 3 9 0.1",
+  "#",
+  "\u{0}",
+  "\u{1c}",
+  "\u{a0}",
+  "\u{feff}",
+  "\u{2027}",
+  "Å",
+  "…",
+]
+
+// These aren't UTF-8, and no two of them make a break.
+const scraps: List<List<u8>> = [[0xff], [0xc2], [0xe2, 0x80], ['a', 0x85], ['a', 0xa8]]
+
+type Piece = line_break(u8) | blank(u8) | text(u8) | scrap(u8)
+
+fn Piece.bytes(self) -> List<u8> {
+  match self {
+    :line_break(n) => copy line_breaks[Int(n) % line_breaks.size].bytes
+    :blank(n) => copy blanks[Int(n) % blanks.size].bytes
+    :text(n) => copy other_texts[Int(n) % other_texts.size].bytes
+    :scrap(n) => copy scraps[Int(n) % scraps.size]
+  }
+}
+
+// Puts a comment at the end of each line. The first that an editor would show with anything on a
+// later line has to be refused, and if there's none, the comments have to change nothing.
+fn check_comments(lines: [(Str, List<Piece>)]) {
+  var input = List<u8>(), hiding = List<Int>()
+  for at, (line, comment) in lines {
+    if at > 0 { input.push('\n') }
+    input.extend(concat([line, "#", comment.flat_map(piece => piece.bytes())]))
+    first_break = comment.find_where(piece => piece is :line_break(_)) else comment.size
+    if comment[first_break..].any(piece => piece is :text(_) | :scrap(_)) { hiding.push(at + 1) }
+  }
+
+  if hiding.first() is some(line_number) {
+    expect parse(input) fails Invalid { problem: :hidden_text, line_number }
+  } else {
+    expect parse(input) == parse(lines.map(((line, _)) => line).join("\n"))
+  }
+}
+
+test "any comments are refused just if one hides something behind a break" (
+  first: List<Piece>,
+  middle: List<Piece>,
+  last: List<Piece>,
+) {
+  check_comments([("", first), ("clap\rme ", middle), ("listener l 6 4\u{c}", last)])
+}
+
+test "so is every comment of three pieces" {
+  var pieces = List<Piece>()
+  for n in 0..line_breaks.size { pieces.push(:line_break(u8(n))) }
+  for n in 0..blanks.size { pieces.push(:blank(u8(n))) }
+  for n in 0..other_texts.size { pieces.push(:text(u8(n))) }
+  for n in 0..scraps.size { pieces.push(:scrap(u8(n))) }
+  for a in pieces {
+    for b in pieces {
+      for c in pieces {
+        check_comments([("clap me", []), ("listener l 6 4", [a, b, c])])
+      }
+    }
+  }
+}
+
 expect parse("step 1\nstep 1") fails Invalid { problem: :second_step, line_number: 2 }
 expect parse("") fails Invalid { problem: :no_source, line_number: none }
 expect parse("source a 0 0") fails Invalid { problem: :no_listener, line_number: none }
