@@ -20,9 +20,11 @@
 8. An area's point hears exactly what a listener written there would.
 9. With `--alike`, two points that take part are listed exactly when their tables are alike,
    whichever comes first.
-10. A scene and options that an earlier version accepted print what they did.
+10. A scene and options that an earlier version accepted print what they did, unless rule 12 refuses
+    the scene.
 11. With `--strongest N`, a table lists at most N rows of each source. Each is one of the full
     table's, unchanged, with its own bounces and in the same order.
+12. A scene is never accepted with a wall, or any other line, hidden in a comment behind a break.
 
 ## Other rules
 - Walls have no thickness, and reflect on both sides. Sound doesn't go through or bend around them.
@@ -45,7 +47,9 @@
 - Listening points that hear nothing have identical tables, and are flagged. `--paths` doesn't
   change which are flagged.
 - A source or a listener on a wall is refused, as is a scene with no source or no listener.
-- A scene's lines end with LF or CR LF. A CR alone is a space, so it doesn't end a comment.
+- A scene's lines end with LF or CR LF. Outside a comment, a CR alone is a space.
+- A comment needn't be UTF-8, and is searched for breaks all the same. A break is its UTF-8 bytes, so
+  a lone byte 0x85 isn't one. Hidden text is reported ahead of any other mistake on its line.
 - A name is one word. No two sources share one, nor two listeners, but a source and a listener may.
 - An area's point that's skipped for being on a wall takes no name, so it clashes with none.
 - Only one mistake is reported. Those that depend on the walls (an area with no point left, a clash

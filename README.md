@@ -31,6 +31,10 @@ It's read from the named file, or from standard input. `#` begins a comment.
 | `listener NAME X Y` | A listening point. |
 | `area NAME X1 Y1 X2 Y2 EVERY` | Listening points that fill the rectangle between two opposite corners, edges included, EVERY steps apart (1 to 1000000). |
 
+A comment runs to the next LF. Some editors also begin a new line at a *break*: CR, U+000B, U+000C,
+U+0085, U+2028 or U+2029. So a scene is refused if a break in a comment is followed, before that LF,
+by anything but spaces, tabs and breaks. A message's line number counts LFs.
+
 Coordinates are whole numbers from -1000000 to 1000000. x grows to the east, and y to the north.
 
 An area's points start at its south-west corner, and go west to east, southernmost row first. Each

@@ -130,8 +130,24 @@ fn check_off_walls(walls: [Wall], point: Point, line_number: Int) {
   if is_on_a_wall(walls, point) { fail Invalid { problem: :on_wall, line_number } }
 }
 
+// Only LF ends a comment, but an editor may begin a new line at any of these breaks. What follows
+// one then looks like a line of the scene.
+fn hides_text(comment: [u8]) -> Bool {
+  var is_past_break = false
+  for letter in comment.utf8_lossy().chars {
+    match letter {
+      '\r' | '\u{b}' | '\u{c}' | '\u{85}' | '\u{2028}' | '\u{2029}' => is_past_break = true
+      ' ' | '\t' => {}
+      else => if is_past_break { return true }
+    }
+  }
+
+  false
+}
+
 fn Draft.add_line(edit self, line: [u8], line_number: Int) {
-  (before_comment, _) = line.cut('#')
+  (before_comment, comment) = line.cut('#')
+  if comment is some(bytes) and hides_text(bytes) { fail Problem.hidden_text }
   text = before_comment.utf8() else fail Problem.not_utf8
   words = text.words().list()
   keyword = words.first() else return
