@@ -24,3 +24,41 @@ test "the pairs are those that comparing every two tables finds" (seed: u64) {
 
   expect found == likeness_model.pairs(tables, tolerance)
 }
+
+// The entries that `paired_with` goes through.
+fn Likeness.candidates(self, rows: [Row]) -> [Entry] {
+  (from, to) = window(@index, Outline.of(rows), @tolerance)
+  @index[from..to]
+}
+
+// Each table is near at most two others, so the search has no need to look at many.
+fn check_few_candidates(tables: [Table]) {
+  likeness = Likeness(tables, Tolerance { samples: 1, degrees: 0, percent: 0 })
+  for table in tables { expect likeness.candidates(table.rows).size <= 30 }
+}
+
+type RowCount = Int where 1 <= it <= 20
+
+// The points of a square have the same rows, but for one that tells how far east a point is, and
+// one how far north. Those may be the same row.
+test "few tables are looked at, whichever rows' delays tell them apart" (
+  count: RowCount,
+  east: u8,
+  north: u8,
+) {
+  check_few_candidates(List.filled_by(40 * 40, point => {
+    var rows = List.filled_by(count, source => Row { source, delay: 0, direction: 0, energy: 1 })
+    rows[Int(east) % count].delay += point % 40
+    rows[Int(north) % count].delay += point / 40 * 100
+    Table { rows, paths: none }
+  }))
+}
+
+test "few tables are looked at, whichever row's source tells them apart" (count: RowCount, at: u8) {
+  check_few_candidates(List.filled_by(100, room => {
+    var rows =
+      List.filled_by(count, i => Row { source: 100 * i, delay: 0, direction: 0, energy: 1 })
+    rows[Int(at) % count].source += room
+    Table { rows, paths: none }
+  }))
+}
