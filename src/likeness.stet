@@ -1,39 +1,25 @@
 // Finds the pairs of listening points whose tables are alike. There can be far more pairs than
 // points, so they're found for one point at a time, and aren't kept.
+import ./delay_tree { DelayTree, are_near }
 import ./pairings { are_alike, can_pair_off }
 import ./tables { Row, Table, are_in_order }
 import ./tolerances { Tolerance }
 
-// Enough of a table to rule out most others without reading their rows. Alike tables are the same
-// size, and have nearby delays at each position.
-data Outline { size: Int, early_delay: Int, last_delay: Int }
-
-fn Outline.of(rows: [Row]) -> Outline {
-  last = rows.last() else return Outline { size: 0, early_delay: 0, last_delay: 0 }
-
-  // A clap's first row is the same everywhere, and its second often tells no more than its last.
-  early = rows[min(2, rows.size - 1)]
-  Outline { size: rows.size, early_delay: early.delay, last_delay: last.delay }
-}
-
-spec fn Outline.is_near(self, other: Outline, tolerance: Tolerance) -> Bool {
-  @size == other.size
-    and (@early_delay - other.early_delay).abs() <= tolerance.samples
-    and (@last_delay - other.last_delay).abs() <= tolerance.samples
-}
-
-data Entry { position: Int, outline: Outline }
-
+// Row for row, alike tables have the same sources and nearby delays. So `index` has a tree for each
+// list of sources, with the tables that take part.
 pub type Likeness {
   pub readonly tables: [Table],
   pub readonly tolerance: Tolerance,
   is_taking_part: List<Bool>,
-  index: List<Entry>,
+  index: Map<List<Size>, DelayTree>,
 }
   claim every table in @tables { are_in_order(table.rows) }
   claim @is_taking_part.size == @tables.size
   claim every i in 0..@tables.size { @is_taking_part[i] == takes_part(@tables, i) }
-  claim is_index_of(@index, @tables, @tables.size) and is_by_size_and_last_delay(@index)
+  claim every _, tree in @index { has_only_those_taking_part(tree, @tables) }
+  claim every at in 0..@tables.size {
+    if takes_part(@tables, at) { is_indexed(@index, @tables[at].rows, at) }
+  }
 
 // Of a group of identical tables, only the first takes part.
 spec fn takes_part(tables: [Table], at: Int) -> Bool {
@@ -41,36 +27,36 @@ spec fn takes_part(tables: [Table], at: Int) -> Bool {
   0 <= at < tables.size and every earlier in 0..at { tables[earlier].rows != tables[at].rows }
 }
 
-// Whether there's one entry for each table before `end` that takes part, and no other.
-spec fn is_index_of(index: [Entry], tables: [Table], end: Int) -> Bool {
-  index.all_distinct(entry => entry.position)
-    and (every entry in index {
-      0 <= entry.position < end <= tables.size
-        and takes_part(tables, entry.position)
-        and entry.outline == Outline.of(tables[entry.position].rows)
-    })
-    and every i in 0..end {
-      if takes_part(tables, i) {
-        any entry in index { entry.position == i }
-      }
-    }
-}
-
-spec fn is_by_size_and_last_delay(index: [Entry]) -> Bool {
-  every j in 0..index.size {
-    every i in 0..j { index[i].key() <= index[j].key() }
+spec fn has_only_those_taking_part(tree: DelayTree, tables: [Table]) -> Bool {
+  tree.has_no_repeats() and every at: Int {
+    if tree.has(at) { 0 <= at < tables.size and takes_part(tables, at) }
   }
 }
 
-fn Entry.key(self) -> (Int, Int) { (@outline.size, @outline.last_delay) }
+spec fn is_indexed(index: Map<List<Size>, DelayTree>, rows: [Row], at: Int) -> Bool {
+  index.get(sources_of(rows)) is some(tree) and tree.leads_to(rows, at)
+}
+
+fn sources_of(rows: [Row]) -> List<Size> { rows.map(row => row.source) }
 
 pub fn Likeness.new(tables: [Table], tolerance: Tolerance) -> Likeness {
   proved require every table in tables { are_in_order(table.rows) }
   claim result.tables == tables and result.tolerance == tolerance
 
-  var seen = Set<List<Row>>(), is_taking_part = List<Bool>(), index = List<Entry>()
+  var seen = Set<List<Row>>(), is_taking_part = List<Bool>(), groups = Map<List<Size>, List<Int>>()
   for position, table in tables {
-    invariant is_taking_part.size == position and is_index_of(index, tables, position)
+    invariant is_taking_part.size == position
+    invariant every _, group in groups {
+      group.all_distinct(i => i)
+        and every i in group { 0 <= i < position and takes_part(tables, i) }
+    }
+
+    invariant every i in 0..position {
+      if takes_part(tables, i) {
+        groups.get(sources_of(tables[i].rows)) is some(group) and group.has(i)
+      }
+    }
+
     invariant every i in 0..position { is_taking_part[i] == takes_part(tables, i) }
     invariant every i in 0..position { seen.has(tables[i].rows) }
     invariant every rows in seen {
@@ -80,11 +66,22 @@ pub fn Likeness.new(tables: [Table], tolerance: Tolerance) -> Likeness {
     is_first = seen.add(table.rows)
     is_taking_part.push(is_first)
     if is_first {
-      index.push(Entry { position, outline: Outline.of(table.rows) })
+      groups.get_or_insert(sources_of(table.rows), []).push(position)
     }
   }
 
-  index.sort_by(entry => entry.key())
+  var index = Map<List<Size>, DelayTree>()
+  for sources, group in groups {
+    invariant every _, tree in index { has_only_those_taking_part(tree, tables) }
+    invariant every i in 0..tables.size {
+      if takes_part(tables, i) {
+        _rest.has(sources_of(tables[i].rows)) or is_indexed(index, tables[i].rows, i)
+      }
+    }
+
+    index[sources] = DelayTree(tables, group)
+  }
+
   Likeness { tables, tolerance, is_taking_part, index }
 }
 
@@ -105,32 +102,19 @@ pub fn Likeness.paired_with(self, first: Int) -> List<Int> {
 
   claim result.is_sorted() and result.all_distinct(second => second)
 
-  var found = List<Int>()
-  if not @is_taking_part[first] { return found }
+  if not @is_taking_part[first] { return [] }
   rows = @tables[first].rows
-  outline = Outline.of(rows)
-  (from, to) = window(@index, outline, @tolerance)
-  prove every entry in @index {
-    if @is_pair(first, entry.position) { outline.is_near(entry.outline, @tolerance) }
-  } by {
-    alike_outlines_are_near(rows, @tables[entry.position].rows, @tolerance)
-  }
-
-  for at in from..to {
-    invariant found.all_distinct(second => second)
-    invariant every second in found {
-      @is_pair(first, second) and any done in 0..at { @index[done].position == second }
+  candidates = @candidates(rows)
+  var found = List<Int>()
+  for at, second in candidates {
+    invariant found.all_distinct(i => i)
+    invariant every i in found { @is_pair(first, i) and candidates[..at].has(i) }
+    invariant every i in candidates[..at] {
+      if @is_pair(first, i) { found.has(i) }
     }
 
-    invariant every done in 0..at {
-      if @is_pair(first, @index[done].position) { found.has(@index[done].position) }
-    }
-
-    entry = @index[at]
-    if (entry.outline.early_delay - outline.early_delay).abs() <= @tolerance.samples
-        and entry.position > first
-        and can_pair_off(rows, @tables[entry.position].rows, @tolerance) {
-      found.push(entry.position)
+    if second > first and can_pair_off(rows, @tables[second].rows, @tolerance) {
+      found.push(second)
     }
   }
 
@@ -138,28 +122,38 @@ pub fn Likeness.paired_with(self, first: Int) -> List<Int> {
   found
 }
 
-// The range of the index that has this outline's size, and a last delay that's near its own.
-fn window(index: [Entry], outline: Outline, tolerance: Tolerance) -> (Int, Int) {
-  proved require is_by_size_and_last_delay(index)
-  claim 0 <= result.0 <= result.1 <= index.size
-  claim every at, entry in index {
-    if outline.is_near(entry.outline, tolerance) { result.0 <= at < result.1 }
+// The points that take part, and whose tables may be alike with these rows.
+fn Likeness.candidates(self, rows: [Row]) -> List<Int> {
+  proved require are_in_order(rows)
+  claim result.all_distinct(at => at)
+  claim every at in result { 0 <= at < @tables.size and takes_part(@tables, at) }
+  claim every at, table in @tables {
+    if takes_part(@tables, at) and are_alike(rows, table.rows, @tolerance) { result.has(at) }
   }
 
-  earliest = (outline.size, outline.last_delay - tolerance.samples)
-  latest = (outline.size, outline.last_delay + tolerance.samples)
-  (
-    index.partition_point(entry => entry.key() < earliest),
-    index.partition_point(entry => entry.key() <= latest),
-  )
+  prove every table in @tables {
+    if are_alike(rows, table.rows, @tolerance) {
+      sources_of(rows) == sources_of(table.rows) and are_near(rows, table.rows, @tolerance.samples)
+    }
+  } by {
+    alike_tables_are_near(rows, table.rows, @tolerance)
+  }
+
+  var found = List<Int>()
+  if @index.get(sources_of(rows)) is some(tree) {
+    tree.add_near(rows, @tolerance.samples, edit found)
+  }
+
+  found
 }
 
-proof fn alike_outlines_are_near(a: [Row], b: [Row], tolerance: Tolerance) {
+proof fn alike_tables_are_near(a: [Row], b: [Row], tolerance: Tolerance) {
   require are_in_order(a), are_in_order(b), are_alike(a, b, tolerance)
-  claim Outline.of(a).is_near(Outline.of(b), tolerance)
+  claim a.map(row => row.source) == b.map(row => row.source) and are_near(a, b, tolerance.samples)
 
-  if a.size > 0 {
-    pairings.alike_rows_keep_pace(a, b, tolerance, min(2, a.size - 1))
-    pairings.alike_rows_keep_pace(a, b, tolerance, a.size - 1)
+  prove every at in 0..a.size {
+    a[at].source == b[at].source and (a[at].delay - b[at].delay).abs() <= tolerance.samples
+  } by {
+    pairings.alike_rows_keep_pace(a, b, tolerance, at)
   }
 }

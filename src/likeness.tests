@@ -25,10 +25,28 @@ test "the pairs are those that comparing every two tables finds" (seed: u64) {
   expect found == likeness_model.pairs(tables, tolerance)
 }
 
-// The entries that `paired_with` goes through.
-fn Likeness.candidates(self, rows: [Row]) -> [Entry] {
-  (from, to) = window(@index, Outline.of(rows), @tolerance)
-  @index[from..to]
+// These are the same size and have one source, so that they fill a tree with many forks.
+test "so they are among many tables whose delays are crowded" (seed: u64) {
+  var rng = random.new(seed), found = List<(Int, Int)>()
+  size = rng.below(4)
+  tables = List.filled_by(150, _ => {
+    rows = List.filled_by(size, _ => Row {
+      source: 0,
+      delay: rng.below(12),
+      direction: rng.below(3),
+      energy: 1,
+    })
+
+    Table { rows: rows.sorted_by(row => row.delay), paths: none }
+  })
+
+  tolerance = Tolerance { samples: rng.below(4), degrees: rng.below(3), percent: 0 }
+  likeness = Likeness(tables, tolerance)
+  for first in 0..tables.size {
+    for second in likeness.paired_with(first) { found.push((first, second)) }
+  }
+
+  expect found == likeness_model.pairs(tables, tolerance)
 }
 
 // Each table is near at most two others, so the search has no need to look at many.

@@ -626,6 +626,48 @@ test "a bad --alike exits with 2" with scenarios {
   })
 }
 
+test "a field has the same pairs whether its clap comes first or last" with scenarios {
+  sources = each("source bell 200 230\nclap me", "clap me\nsource bell 200 230")
+  input = """
+    {sources}
+    wall 240 240 260 240 0.1
+    wall 240 260 260 260 0.1
+    wall 240 240 240 260 0.1
+    wall 260 240 260 260 0.1
+    area a 220 250 221 251 1
+    area a 300 200 301 201 1
+    """
+  expected = """
+    no identical tables
+    alike tables: a:300,200 a:300,201
+    alike tables: a:300,200 a:301,201
+    alike tables: a:301,200 a:301,201
+    """
+  with_tool(() => {
+    expect run_command("--alike 96,5,20", input: input).stdout.ends_with("\n\n{expected}\n")
+  })
+}
+
+test "a hall's points are told apart, though their last rows are the same" with scenarios {
+  input = """
+    step 0.1
+    clap me
+    wall 0 0 501 0 0.1
+    wall 0 501 501 501 0.1
+    wall 0 0 0 501 0.2
+    wall 501 0 501 501 0.2
+    listener a 100 200
+    listener b 103 203
+    listener c 104 200
+    listener d 100 204
+    """
+  with_tool(() => {
+    text = run_command("-b 8 --strongest 16 --alike 96,5,20", input: input).stdout
+    expect text.count("me      28044        180  0.656100\n\n") == 4
+    expect text.ends_with("\n\nno identical tables\nalike tables: b c\nalike tables: b d\n")
+  })
+}
+
 // Three rooms that are nearly the same, with a clap, and a fan in the first.
 fn random_survey(edit rng: random.Rng) -> Text {
   var text = "step 0.1\nclap me\nsource fan 1 1\n"
