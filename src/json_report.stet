@@ -70,12 +70,10 @@ fn write_pairs(scene: Scene, likeness: Likeness, add: fn([u8]) fails io.Error) {
   names = scene.listeners.map(place => json.encode(place.name))
   var separator: Str = ""
   add(",\n\"alike\":[")
-  for first, name in names {
-    for second in likeness.paired_with(first) {
-      add("{separator}[{name},{names[second]}]")
-      separator = ","
-    }
-  }
+  likeness.each_pair((first, second) => {
+    add("{separator}[{names[first]},{names[second]}]")
+    separator = ","
+  })
 
   add("]")
 }

@@ -1,9 +1,13 @@
 // Finds the pairs of listening points whose tables are alike. There can be far more pairs than
-// points, so they're found for one point at a time, and aren't kept.
+// points, so they're found for a few points at a time, and aren't kept.
+import parallel
 import ./delay_tree { DelayTree, are_near }
 import ./pairings { are_alike, can_pair_off }
 import ./tables { Row, Table, are_in_order }
 import ./tolerances { Tolerance }
+
+// Enough points to keep the cores busy.
+const batch_size = 128
 
 // Row for row, alike tables have the same sources and nearby delays. So `index` has a tree for each
 // list of sources, with the tables that take part.
@@ -92,8 +96,18 @@ spec fn Likeness.is_pair(self, first: Int, second: Int) -> Bool {
     and are_alike(@tables[first].rows, @tables[second].rows, @tolerance)
 }
 
+// Passes each pair to `visit`, in the scene's order.
+pub fn Likeness.each_pair<E>(self, visit: fn(Int, Int) fails E) {
+  for start in 0..@tables.size by batch_size {
+    batch = parallel.filled_by(min(batch_size, @tables.size - start), i => @paired_with(start + i))
+    for i, seconds in batch {
+      for second in seconds { visit(start + i, second) }
+    }
+  }
+}
+
 // Returns the later points that are listed in a pair with this one, in the scene's order.
-pub fn Likeness.paired_with(self, first: Int) -> List<Int> {
+fn Likeness.paired_with(self, first: Int) -> List<Int> {
   require 0 <= first < @tables.size
   claim every second in result { @is_pair(first, second) }
   claim every second in 0..@tables.size {

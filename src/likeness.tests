@@ -1,6 +1,12 @@
 import random
 import ./likeness_model
 
+fn pairs(tables: [Table], tolerance: Tolerance) -> List<(Int, Int)> {
+  var found = List<(Int, Int)>()
+  Likeness(tables, tolerance).each_pair((first, second) => found.push((first, second)))
+  found
+}
+
 // There are so few kinds of row that tables are often empty, identical, or just within a tolerance.
 fn random_table(edit rng: random.Rng) -> Table {
   rows = List.filled_by(rng.below(5), _ => Row {
@@ -14,20 +20,15 @@ fn random_table(edit rng: random.Rng) -> Table {
 }
 
 test "the pairs are those that comparing every two tables finds" (seed: u64) {
-  var rng = random.new(seed), found = List<(Int, Int)>()
+  var rng = random.new(seed)
   tables = List.filled_by(rng.below(60), _ => random_table(edit rng))
   tolerance = Tolerance { samples: rng.below(4), degrees: rng.below(3), percent: 0 }
-  likeness = Likeness(tables, tolerance)
-  for first in 0..tables.size {
-    for second in likeness.paired_with(first) { found.push((first, second)) }
-  }
-
-  expect found == likeness_model.pairs(tables, tolerance)
+  expect pairs(tables, tolerance) == likeness_model.pairs(tables, tolerance)
 }
 
 // These are the same size and have one source, so that they fill a tree with many forks.
 test "so they are among many tables whose delays are crowded" (seed: u64) {
-  var rng = random.new(seed), found = List<(Int, Int)>()
+  var rng = random.new(seed)
   size = rng.below(4)
   tables = List.filled_by(150, _ => {
     rows = List.filled_by(size, _ => Row {
@@ -41,12 +42,18 @@ test "so they are among many tables whose delays are crowded" (seed: u64) {
   })
 
   tolerance = Tolerance { samples: rng.below(4), degrees: rng.below(3), percent: 0 }
-  likeness = Likeness(tables, tolerance)
-  for first in 0..tables.size {
-    for second in likeness.paired_with(first) { found.push((first, second)) }
-  }
+  expect pairs(tables, tolerance) == likeness_model.pairs(tables, tolerance)
+}
 
-  expect found == likeness_model.pairs(tables, tolerance)
+test "no pair is lost, repeated or out of order at the end of a batch" {
+  count = each(1, 2, 3) * batch_size + each(-1..=2)
+  tables = List.filled_by(count, delay => Table {
+    rows: [Row { source: 0, delay, direction: 0, energy: 1 }],
+    paths: none,
+  })
+
+  expect pairs(tables, Tolerance { samples: 1, degrees: 0, percent: 0 })
+    == List.filled_by(count - 1, first => (first, first + 1))
 }
 
 // Each table is near at most two others, so the search has no need to look at many.

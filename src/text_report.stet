@@ -27,12 +27,10 @@ pub fn write(scene: Scene, tables: [Table], alike: Likeness?, add: fn([u8]) fail
 
 fn write_pairs(scene: Scene, likeness: Likeness, add: fn([u8]) fails io.Error) {
   var has_pairs = false
-  for first, listener in scene.listeners {
-    for second in likeness.paired_with(first) {
-      add("alike tables: {listener.name} {scene.listeners[second].name}\n")
-      has_pairs = true
-    }
-  }
+  likeness.each_pair((first, second) => {
+    add("alike tables: {scene.listeners[first].name} {scene.listeners[second].name}\n")
+    has_pairs = true
+  })
 
   if not has_pairs { add("no alike tables\n") }
 }
