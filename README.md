@@ -128,14 +128,36 @@ A clap has echoes at every point, so its time grows with the points times the wa
 10,000 points take about 3 seconds among 400 walls, and 13 among 1,000. 250,000 points in one room
 take 6.
 
-`--alike 96,5,20` adds up to about 5 seconds for 10,000 points in small rooms, or 15 with 8 bounces.
-It takes longer if most points have nearly the same delays, as with a very wide tolerance.
+`--alike` compares a table with those that have the same sources and nearby delays, row for row. So
+its time grows with the points, times the others whose delays are within SAMPLES, times the rows.
+These were measured on four cores with `--alike 96,5,20`, and a busy machine can take twice as long.
 
-The tables are held in memory, at about 100 bytes a row without `--paths`. The alike pairs aren't.
+| Survey | Options | Seconds without it | Seconds that it adds |
+|-|-|-|-|
+| 250,000 points 1 m apart in a field with one building, a source and a clap | | 0.4 | 2 |
+| 250,000 points 10 cm apart in a hall, with a clap | | 3 | 2 |
+| The same | `-b 8 --strongest 16` | 16 | 2 |
+| The same | `-b 8` | 25 | 15 |
+| 10,000 points 3 cm apart in one room, with a source | | 0.1 | 1 |
+| The same | `-b 8` | 1 | 9 |
+| The same, with five sources | `-b 8` | 5 | 12 |
+| 10,000 points 10 cm apart in 100 small rooms of one shape, with a clap | `-b 8` | 10 | 3 |
+
+It's still slow, even if it finds few pairs, where each point has thousands of others with nearly
+its delays. Directions and energies don't narrow the search. These kinds of survey can take minutes:
+- Points that are very close together, above all with many rows. 96 samples are 69 cm of travel. For
+  40,000 points 1.5 cm apart in one room, with 8 bounces, it adds 2 minutes.
+- Many rooms of one shape, surveyed closely with a clap, that differ only in absorption. For 75,000
+  points 2 cm apart in 25 such rooms, it adds a minute and a half.
+- A very wide SAMPLES, which compares every two tables. For 250,000 points around one source,
+  `--alike 1000000,0,0` adds 8 minutes, and lists 350 million pairs.
+
+The tables are held in memory, at about 100 bytes a row without `--paths`. The alike pairs are
+printed as they're found, 128 points' worth at a time.
 
 `--strongest` saves memory and output, but every echo is still traced. With 8 bounces and
 `--strongest 16`, a clap at 10,000 points in one room is 11 MB of JSON in place of 93. At 250,000
-points it takes about 12 seconds and 380 MB of memory.
+points it takes about 16 seconds and 380 MB of memory.
 
 ## What's proved, and what's tested
 Paths and delays are worked out exactly, in whole numbers. Call a path *audible* if:
@@ -177,8 +199,11 @@ These are only tested:
   degrees. That uses floating point, and is compared with a plain model on random floor plans.
 - Reading the scene and the options, and that a good scene is accepted. That includes an area's corners,
   its points' names and place among the listeners, and that only those on walls are skipped.
-- Printing every table, group and pair under the right names, as text or JSON. Both are read back on
-  random scenes.
+- That a comment hides no line behind a break. That's tried on comments of every kind.
+- Going through the points for `--alike`, and printing every table, group and pair under the right
+  names, as text or JSON. Both are read back on random scenes.
+- That `--alike` looks at few tables if their sources or delays are far apart, and is quick on the
+  field and the hall above.
 
 The proofs cover runs that finish. They don't rule out a crash, or say how long a run takes. Two
 things are checked as the program runs:
