@@ -1,14 +1,12 @@
 # Notes
 
 ## Open questions
-- **With `--strongest`, should identical and alike tables be judged by the rows that are listed?**
-  Here they are, since rule 6 says "as printed", and a player hears only what the mixer plays. So
-  two points that differ only in echoes that were left out are flagged. The alternative is to
-  compare the full tables.
+None.
 
 ## Rules that must always hold
 1. Every echo bounces on real stretches of wall, and passes through none.
-2. A path that hits a corner exactly is handled the same way in both directions.
+2. A path that hits a corner exactly is handled the same way in both directions. It may still lose
+   a tie for `--strongest` in just one of them, as README.md says.
 3. Swapping source and listener preserves every delay, in whole audio samples, even with
    `--strongest`.
 4. No echo is listed twice, and none has more bounces than were asked for. None is missing, unless
@@ -41,8 +39,6 @@
 - A table's rows are in order of source, as the scene lists them, then delay, direction and energy.
 - Where equal energies compete for `--strongest`'s last places, the earlier rows of the full table
   win. Delay has to decide before direction does, or rule 3 would break.
-- `--strongest` chooses after the paths are traced, and treats one that hits a corner like any other.
-  Of two paths with the same energy and the same delay, a swap may list the other.
 - A clap's time may grow with the number of walls.
 - Listening points that hear nothing have identical tables, and are flagged. `--paths` doesn't
   change which are flagged.

@@ -37,6 +37,9 @@ by anything but spaces, tabs and breaks. A message's line number counts LFs.
 
 Coordinates are whole numbers from -1000000 to 1000000. x grows to the east, and y to the north.
 
+A wall absorbs equally on both sides, and where walls overlap, the most absorbent counts. So a curtain
+that's drawn on a wall deadens the next room too. To avoid that, draw it a step in front of the wall.
+
 An area's points start at its south-west corner, and go west to east, southernmost row first. Each
 is a listener named `NAME:X,Y`, such as `hall:-3,4`. Those on a wall are skipped, and an area with
 none left is refused. Areas may overlap or share a name, so long as no two points get the same name.
@@ -54,8 +57,9 @@ A scene's areas may have 250,000 points in all, counting those on walls.
 | `--json` | Print one JSON object, with `settings`, `listeners`, `identical` and, with `--alike`, `alike` |
 
 - **delay** is the time from the source, in whole samples.
-- **direction** is where the sound comes from, in degrees clockwise from north. For a source at the
-  listener's own point it's `here`, or `null` in JSON.
+- **direction** is where the sound comes from, in degrees clockwise from north. It's rounded to the
+  nearest degree, but one within a trillionth of a degree of a half may go either way. For a source
+  at the listener's own point it's `here`, or `null` in JSON.
 - **energy** is the share that the walls leave. Fading with distance is left to the game.
 
 A path that hits an inside corner exactly comes straight back, as one echo off two walls. One that
@@ -116,7 +120,15 @@ Where equal energies compete for the last places, the rows that come first in th
 the shorter delay, and then the smaller direction. Above, the 0.8 at 280 samples beat the one at 560.
 
 Tables are identical or alike by the rows that are listed, since those are all that a player hears.
-So more points may be flagged than without the option. In JSON, `settings` also has `"strongest":N`.
+So the option can flag points that the full tables tell apart, and it can lose alike pairs too. Two
+points a centimeter apart, on either side of a corridor's middle, have alike tables in full. But with
+`--strongest 2`, one keeps only the west wall's echo and the other only the east's, so they aren't
+alike.
+
+Where paths tie in both energy and delay, `--strongest` may list another of them after source and
+listener are swapped, even if one of them hits a corner. The delays stay the same.
+
+In JSON, `settings` also has `"strongest":N`.
 
 ## Time and memory
 The time grows with the number of walls times the number of echoes, and the listeners are shared

@@ -929,3 +929,29 @@ test "tables are identical or alike by the rows that are listed" with scenarios 
       .ends_with("\n\nidentical tables: a b\nalike tables: a c\n")
   })
 }
+
+test "--strongest can lose an alike pair" with scenarios {
+  input = """
+    step 0.01
+    clap me
+    wall 0 0 0 900 0.1
+    wall 201 0 201 900 0.1
+    area p 99 450 101 450 1
+    """
+  with_tool(() => {
+    expect run_command("--alike 96,5,20", input: input).stdout
+      .ends_with("\nalike tables: p:100,450 p:101,450\n")
+    expect run_command("--strongest 2 --alike 96,5,20", input: input).stdout
+      .ends_with("\n\nno identical tables\nalike tables: p:99,450 p:100,450\n")
+  })
+}
+
+test "a curtain on a wall deadens the next room too, and one a step in front doesn't"
+    with scenarios {
+  (y, next_room) = each((0, "1 path"), (1, "2 paths"))
+  input = "wall 0 0 10 0 0.05\nwall 0 {y} 10 {y} 1\nclap me\nlistener a 5 3\nlistener b 5 -3"
+  with_tool(() => {
+    text = run_command("", input: input).stdout
+    expect text.contains("a at (5, 3): 1 path\n") and text.contains("b at (5, -3): {next_room}\n")
+  })
+}
