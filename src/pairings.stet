@@ -111,7 +111,6 @@ fn Pairing.add_by_moving_others(edit self) -> Bool {
     i = queue[done]
     (from, to) = window(@a[i], @b, @tolerance)
     for j in from..to {
-      invariant done < queue.size and queue[done] == i
       invariant @leads_back(wanted_by) and @is_queue_for(queue, wanted_by)
       invariant @has_tried(wanted_by, i, j)
 
