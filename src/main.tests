@@ -1,13 +1,13 @@
-// These tests run the real main on a simulated machine.
+// These tests run the real main on a simulated machine. So do those in end_to_end/, which has a
+// file for each feature, and uses the helpers here.
 import json { Json }
 import random
 import server/scenarios { CommandResult, run_command, start_command }
 import ./acoustics { Energy }
 import ./bounces { Position }
-import ./likeness_model
 
 // The echo is a 3-4-5 triangle twice over: 10 steps of 3.43 m, which take a tenth of a second.
-const cliff = """
+pub const cliff = """
   step 3.43
   wall -9 0 9 0 0.25
   source bell 0 4
@@ -16,11 +16,11 @@ const cliff = """
   listener cave 0 -4
   """
 
-fn with_tool(steps: fn()) {
+pub fn with_tool(steps: fn()) {
   scenarios.run(main, autostart: false, files: [("cliff", cliff)], steps)
 }
 
-fn prints(lines: Str) -> CommandResult { CommandResult { stdout: "{lines}\n" } }
+pub fn prints(lines: Str) -> CommandResult { CommandResult { stdout: "{lines}\n" } }
 
 test "prints a table for each listener, from a file or standard input" with scenarios {
   expected = """
@@ -281,39 +281,6 @@ test "both reports read back as the whole of the tables, on random scenes" with 
   })
 }
 
-test "a mistake in the scene exits with 1, and any other with 2" with scenarios {
-  with_tool(() => {
-    expect run_command("", input: "\ndoor 1 2") == CommandResult {
-      exit_code: 1,
-      stderr: "echoes: line 2: expected step, wall, source, clap, listener or area\n",
-    }
-
-    expect run_command("x")
-      == CommandResult { exit_code: 2, stderr: "echoes: \"x\": no such file or folder\n" }
-    for option in ["--bounces 9", "--bounces -1", "--rate 0", "--speed 0", "--speed fast"] {
-      expect run_command("cliff {option}") is CommandResult { exit_code: 2, stdout: "", .. }
-    }
-  })
-}
-
-test "a wall that's hidden in a comment is refused, with its line as LFs count it" with scenarios {
-  (options, input, line_number) = each(
-    ("", "# divider\rwall 3 0 3 9 0.1\nsource s 0 4\nlistener l 6 4\n", 1),
-    ("", "source s 0 4\n# divider\u{2028}wall 3 0 3 9 0.1\nlistener l 6 4\n", 2),
-    (
-      "--json",
-      "source s 0 4\r\nlistener l 6 4\r\nwall 0 9 6 9 0.1 # north\r\r  wall 3 0 3 9 0.1\r\n",
-      3,
-    ),
-  )
-  with_tool(() => {
-    expect run_command(options, input: input) == CommandResult {
-      exit_code: 1,
-      stderr: "echoes: line {line_number}: this comment hides text after a line break that isn't LF\n",
-    }
-  })
-}
-
 test "a break that hides nothing is read as it always was" with scenarios {
   input = "# a yard\r\r\nwall 0 8 6 8 0.1 # north\r \t\nsource s\r0 4\r\nlistener l 6 4 # last\r"
   expected = """
@@ -478,241 +445,6 @@ test "a clap's rows stand among those of other sources" with scenarios {
   })
 }
 
-test "a mistake in an area exits with 1, and gives its line" with scenarios {
-  (input, message) = each(
-    (
-      "clap me\nlistener hall:2,0 9 9\nwall 0 -1 0 1 0.1\narea hall 0 0 4 0 2\n",
-      "line 4: a listening point here has the same name as one on an earlier line",
-    ),
-    (
-      "clap me\narea small 1 1 2 2 1\narea world -1000000 -1000000 1000000 1000000 1\n",
-      "line 3: a scene's areas may have 250,000 points in all",
-    ),
-  )
-  with_tool(() => {
-    expect run_command("", input: input)
-      == CommandResult { exit_code: 1, stderr: "echoes: {message}\n" }
-  })
-}
-
-test "alike tables are listed in pairs, with only the first of an identical group" with scenarios {
-  input = """
-    source s 0 0
-    listener a 1 -30
-    listener b -1 -32
-    listener c -1 -34
-    listener twin -1 -32
-    listener d 2 -32
-    listener e 3 -31
-    """
-  expected = """
-    listener a at (1, -30): 1 path
-    source  delay  direction    energy
-    s          30        358  1.000000
-
-    listener b at (-1, -32): 1 path
-    source  delay  direction    energy
-    s          32          2  1.000000
-
-    listener c at (-1, -34): 1 path
-    source  delay  direction    energy
-    s          34          2  1.000000
-
-    listener twin at (-1, -32): 1 path
-    source  delay  direction    energy
-    s          32          2  1.000000
-
-    listener d at (2, -32): 1 path
-    source  delay  direction    energy
-    s          32        356  1.000000
-
-    listener e at (3, -31): 1 path
-    source  delay  direction    energy
-    s          31        354  1.000000
-
-    identical tables: b twin
-    alike tables: a b
-    alike tables: a d
-    alike tables: a e
-    alike tables: b c
-    alike tables: d e
-    """
-  with_tool(() => {
-    expect run_command("-b 0 -r 343 --alike 2,4,0", input: input) == prints(expected)
-  })
-}
-
-test "rows are paired off in any order" with scenarios {
-  input = """
-    wall 0 -5 0 5 0.1
-    wall 9 -5 9 5 0.1
-    clap me
-    area p 3 0 5 0 1
-    """
-  expected = """
-    listener p:3,0 at (3, 0): 3 paths
-    source  delay  direction    energy
-    me          0       here  1.000000
-    me          6        270  0.900000
-    me         12         90  0.900000
-
-    listener p:4,0 at (4, 0): 3 paths
-    source  delay  direction    energy
-    me          0       here  1.000000
-    me          8        270  0.900000
-    me         10         90  0.900000
-
-    listener p:5,0 at (5, 0): 3 paths
-    source  delay  direction    energy
-    me          0       here  1.000000
-    me          8         90  0.900000
-    me         10        270  0.900000
-
-    no identical tables
-    alike tables: p:3,0 p:4,0
-    alike tables: p:4,0 p:5,0
-    """
-  with_tool(() => {
-    expect run_command("-b 1 -r 343 --alike 2,0,0", input: input) == prints(expected)
-  })
-}
-
-test "the JSON has the alike pairs, and likeness doesn't chain" with scenarios {
-  input = """
-    wall 0 1 2 1 0.5
-    wall 10 1 12 1 0.55
-    wall 20 1 22 1 0.56
-    wall 30 1 32 1 1
-    clap me
-    area p 1 0 31 0 10
-    """
-  expected = [
-    `{"settings":{"step":1.000,"speed":343.000,"rate":343,"bounces":1},`,
-    `"listeners":[`,
-    `{"name":"p:1,0","x":1,"y":0,"echoes":[`
-      + `{"source":"me","delay":0,"direction":null,"energy":1.000000},`
-      + `{"source":"me","delay":2,"direction":0,"energy":0.500000}]},`,
-    `{"name":"p:11,0","x":11,"y":0,"echoes":[`
-      + `{"source":"me","delay":0,"direction":null,"energy":1.000000},`
-      + `{"source":"me","delay":2,"direction":0,"energy":0.450000}]},`,
-    `{"name":"p:21,0","x":21,"y":0,"echoes":[`
-      + `{"source":"me","delay":0,"direction":null,"energy":1.000000},`
-      + `{"source":"me","delay":2,"direction":0,"energy":0.440000}]},`,
-    `{"name":"p:31,0","x":31,"y":0,"echoes":[`
-      + `{"source":"me","delay":0,"direction":null,"energy":1.000000}]}`,
-    `],`,
-    `"identical":[],`,
-    `"alike":[["p:1,0","p:11,0"],["p:11,0","p:21,0"]]}`,
-  ].join("\n")
-  with_tool(() => {
-    expect run_command("-b 1 -r 343 --json --alike 0,0,10", input: input) == prints(expected)
-  })
-}
-
-test "both reports say so if no tables are alike" with scenarios {
-  with_tool(() => {
-    expect run_command("cliff --alike 0,0,0").stdout
-      == run_command("cliff").stdout + "no alike tables\n"
-    expect run_command("cliff --alike 0,0,0 --json").stdout
-      .ends_with("\n\"identical\":[],\n\"alike\":[]}\n")
-  })
-}
-
-test "a bad --alike exits with 2" with scenarios {
-  with_tool(() => {
-    for value in ["", "96", "96,5", "96,5,20,1", "-1,5,20", "96,181,20", "96,5,0.2"] {
-      expect run_command("cliff --alike {value}") is CommandResult { exit_code: 2, stdout: "", .. }
-    }
-  })
-}
-
-test "a field has the same pairs whether its clap comes first or last" with scenarios {
-  sources = each("source bell 200 230\nclap me", "clap me\nsource bell 200 230")
-  input = """
-    {sources}
-    wall 240 240 260 240 0.1
-    wall 240 260 260 260 0.1
-    wall 240 240 240 260 0.1
-    wall 260 240 260 260 0.1
-    area a 220 250 221 251 1
-    area a 300 200 301 201 1
-    """
-  expected = """
-    no identical tables
-    alike tables: a:300,200 a:300,201
-    alike tables: a:300,200 a:301,201
-    alike tables: a:301,200 a:301,201
-    """
-  with_tool(() => {
-    expect run_command("--alike 96,5,20", input: input).stdout.ends_with("\n\n{expected}\n")
-  })
-}
-
-test "a hall's points are told apart, though their last rows are the same" with scenarios {
-  input = """
-    step 0.1
-    clap me
-    wall 0 0 501 0 0.1
-    wall 0 501 501 501 0.1
-    wall 0 0 0 501 0.2
-    wall 501 0 501 501 0.2
-    listener a 100 200
-    listener b 103 203
-    listener c 104 200
-    listener d 100 204
-    """
-  with_tool(() => {
-    text = run_command("-b 8 --strongest 16 --alike 96,5,20", input: input).stdout
-    expect text.count("me      28044        180  0.656100\n\n") == 4
-    expect text.ends_with("\n\nno identical tables\nalike tables: b c\nalike tables: b d\n")
-  })
-}
-
-// Three rooms that are nearly the same, with a clap, and a fan in the first.
-fn random_survey(edit rng: random.Rng) -> Text {
-  var text = "step 0.1\nclap me\nsource fan 1 1\n"
-  for west in [0, 10, 20] {
-    east = west + 4 + rng.below(2)
-    north = 3 + rng.below(2)
-    for x in [west, east] { text.add("wall {x} 0 {x} {north} 0.{rng.below(2)}\n") }
-    for y in [0, north] { text.add("wall {west} {y} {east} {y} 0.2\n") }
-    text.add("area a\"b {west} 0 {east} {north} 1\n")
-  }
-
-  text
-}
-
-data Pairs is Json { alike: List<(Text, Text)> }
-
-test "both reports list the pairs that a plain model finds, on random surveys" with scenarios {
-  with_tool(() => {
-    var rng = random.new(1), pair_count = 0
-    for round in 0..24 {
-      input = random_survey(edit rng)
-      tolerance = Tolerance {
-        samples: rng.below(80),
-        degrees: rng.below(181),
-        percent: rng.below(25),
-      }
-
-      plan = scene.parse(input)
-      found = tables.build(plan, Timing { step: 0.1, speed: 343, rate: 48_000 }, 1)
-      expected = likeness_model.pairs(found, tolerance)
-        .map(((i, j)) => (copy plan.listeners[i].name, copy plan.listeners[j].name))
-      pair_count += expected.size
-
-      options = "-b 1 --alike {tolerance}" + if round % 2 == 0 { " --paths" } else { "" }
-      text = run_command(options, input: input).stdout
-      expect text.lines().filter(line => line.starts_with("alike")).join("\n")
-        == expected.map(((a, b)) => "alike tables: {a} {b}").join("\n")
-      expect json.decode<Pairs>(run_command("{options} --json", input: input).stdout).alike
-        == expected
-    }
-
-    expect pair_count > 500
-  })
-}
-
 // Each wall absorbs a different share.
 const uneven_room = """
   wall 0 0 10 0 0.6
@@ -860,16 +592,6 @@ test "a source with fewer rows than the limit keeps them all" with scenarios {
   ].join("\n")
   with_tool(() => {
     expect run_command("-b 1 -r 3430 --strongest 1000000 --json", input: input) == prints(expected)
-  })
-}
-
-test "a bad --strongest exits with 2, and is named" with scenarios {
-  with_tool(() => {
-    for value in ["0", "1000001", "", "-1", "2.5", "1e3", "all", "99999999999999999999"] {
-      ran = run_command("--strongest {value}", input: "clap me\nlistener a 0 0\n")
-      expect ran is CommandResult { exit_code: 2, stdout: "", .. }
-      expect ran.stderr.contains("--strongest")
-    }
   })
 }
 
