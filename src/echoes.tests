@@ -151,31 +151,29 @@ test "the echoes are those that a plain model finds" {
   }
 }
 
-test "swapping source and listener keeps every delay and energy" (seed: u64, max_bounces: Bounces) {
+// For every two points of a random plan, passes on what each hears of a source at the other.
+fn each_swap(seed: u64, max_bounces: Bounces, check: fn([Echo], [Echo])) {
   plan = random_plan(seed)
   sounds = plan.points.map(point => Sound(plan.walls, point, timing, max_bounces))
   for i, a in plan.points {
-    for j, b in plan.points[..i] {
-      there = sounds[i].heard_at(b).map(echo => (echo.delay, echo.energy))
-      back = sounds[j].heard_at(a).map(echo => (echo.delay, echo.energy))
-      expect there.sorted() == back.sorted()
-    }
+    for j, b in plan.points[..i] { check(sounds[i].heard_at(b), sounds[j].heard_at(a)) }
   }
 }
 
+test "swapping source and listener keeps every delay and energy" (seed: u64, max_bounces: Bounces) {
+  each_swap(seed, max_bounces, (there, back) => {
+    expect there.map(echo => (echo.delay, echo.energy)).sorted()
+      == back.map(echo => (echo.delay, echo.energy)).sorted()
+  })
+}
+
 test "a swap keeps the delays of the strongest echoes" (seed: u64, max_bounces: Bounces) {
-  plan = random_plan(seed)
-  sounds = plan.points.map(point => Sound(plan.walls, point, timing, max_bounces))
-  for i, a in plan.points {
-    for j, b in plan.points[..i] {
-      there = sounds[i].heard_at(b)
-      back = sounds[j].heard_at(a)
-      for limit in [1, 2, 3, 4, 7, 20] {
-        expect strongest.keep(there, limit).map(echo => echo.delay)
-          == strongest.keep(back, limit).map(echo => echo.delay)
-      }
+  each_swap(seed, max_bounces, (there, back) => {
+    for limit in [1, 2, 3, 4, 7, 20] {
+      expect strongest.keep(there, limit).map(echo => echo.delay)
+        == strongest.keep(back, limit).map(echo => echo.delay)
     }
-  }
+  })
 }
 
 test "a room as large as the grid has every echo" {

@@ -7,42 +7,40 @@ fn pairs(tables: [Table], tolerance: Tolerance) -> List<(Int, Int)> {
   found
 }
 
+// Makes a table of each list of rows, and compares the pairs at a small, random tolerance.
+fn expect_same_as_model(edit rng: random.Rng, drawn: [List<Row>]) {
+  tables =
+    drawn.map(rows => Table { rows: rows.sorted_by(row => (row.source, row.delay)), paths: none })
+
+  tolerance = Tolerance { samples: rng.below(4), degrees: rng.below(3), percent: 0 }
+  expect pairs(tables, tolerance) == likeness_model.pairs(tables, tolerance)
+}
+
 // There are so few kinds of row that tables are often empty, identical, or just within a tolerance.
-fn random_table(edit rng: random.Rng) -> Table {
-  rows = List.filled_by(rng.below(5), _ => Row {
+test "the pairs are those that comparing every two tables finds" (seed: u64) {
+  var rng = random.new(seed)
+  drawn = List.filled_by(rng.below(60), _ => List.filled_by(rng.below(5), _ => Row {
     source: rng.below(2),
     delay: rng.below(5),
     direction: if rng.below(6) == 0 { none } else { (359 + rng.below(3)) % 360 },
     energy: 1,
-  })
+  }))
 
-  Table { rows: rows.sorted_by(row => (row.source, row.delay)), paths: none }
-}
-
-test "the pairs are those that comparing every two tables finds" (seed: u64) {
-  var rng = random.new(seed)
-  tables = List.filled_by(rng.below(60), _ => random_table(edit rng))
-  tolerance = Tolerance { samples: rng.below(4), degrees: rng.below(3), percent: 0 }
-  expect pairs(tables, tolerance) == likeness_model.pairs(tables, tolerance)
+  expect_same_as_model(edit rng, drawn)
 }
 
 // These are the same size and have one source, so that they fill a tree with many forks.
 test "so they are among many tables whose delays are crowded" (seed: u64) {
   var rng = random.new(seed)
   size = rng.below(4)
-  tables = List.filled_by(150, _ => {
-    rows = List.filled_by(size, _ => Row {
-      source: 0,
-      delay: rng.below(12),
-      direction: rng.below(3),
-      energy: 1,
-    })
+  drawn = List.filled_by(150, _ => List.filled_by(size, _ => Row {
+    source: 0,
+    delay: rng.below(12),
+    direction: rng.below(3),
+    energy: 1,
+  }))
 
-    Table { rows: rows.sorted_by(row => row.delay), paths: none }
-  })
-
-  tolerance = Tolerance { samples: rng.below(4), degrees: rng.below(3), percent: 0 }
-  expect pairs(tables, tolerance) == likeness_model.pairs(tables, tolerance)
+  expect_same_as_model(edit rng, drawn)
 }
 
 test "no pair is lost, repeated or out of order at the end of a batch" {

@@ -2,15 +2,7 @@
 import server/scenarios { run_command }
 import ../main { cliff, prints, with_tool }
 
-test "listeners with identical tables are flagged" with scenarios {
-  input = cliff + "\nlistener mine 1 -4\nlistener bench 6 4"
-  with_tool(() => {
-    expect run_command("", input: input).stdout
-      .ends_with("\n\nidentical tables: path bench\nidentical tables (all silent): cave mine\n")
-  })
-}
-
-test "every group is flagged whole, in both reports" with scenarios {
+test "every group of identical tables is flagged whole, in both reports" with scenarios {
   input = cliff + "\nlistener mine 1 -4\nlistener bench 6 4\nlistener well 2 -4"
   with_tool(() => {
     expect run_command("", input: input).stdout.ends_with(

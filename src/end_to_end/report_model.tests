@@ -38,10 +38,21 @@ pub fn random_scene(seed: u64) -> Text {
   text
 }
 
+// Adds the groups of listeners whose echoes are the same, wherever those bounce.
+fn report_of(take listeners: List<Listener>) -> Report {
+  var names_by_rows = Map<List<Echo>, List<Text>>()
+  for listener in listeners {
+    rows = listener.echoes.map(echo => Echo { ..echo, via: none })
+    names_by_rows.get_or_insert(rows, []).push(listener.name)
+  }
+
+  Report { listeners, identical: names_by_rows.values().filter(names => names.size > 1) }
+}
+
 pub fn expected_report(input: Str, max_bounces: Bounces, has_paths: Bool) -> Report {
   plan = scene.parse(input)
   found = tables.build(plan, Timing { step: 1, speed: 343, rate: 48_000 }, max_bounces, has_paths)
-  var listeners = List<Listener>(), names_by_rows = Map<List<tables.Row>, List<Text>>()
+  var listeners = List<Listener>()
   for i, place in plan.listeners {
     var listener = Listener { name: place.name, x: place.point.x, y: place.point.y, echoes: [] }
     for at, row in found[i].rows {
@@ -55,15 +66,14 @@ pub fn expected_report(input: Str, max_bounces: Bounces, has_paths: Bool) -> Rep
     }
 
     listeners.push(listener)
-    names_by_rows.get_or_insert(found[i].rows, []).push(place.name)
   }
 
-  Report { listeners, identical: names_by_rows.values().filter(names => names.size > 1) }
+  report_of(listeners)
 }
 
 // Counts the rows that outrank each one, which is slow but needs no sorting.
 pub fn trimmed(full: Report, limit: Int) -> Report {
-  var listeners = List<Listener>(), names_by_rows = Map<List<Echo>, List<Text>>()
+  var listeners = List<Listener>()
   for listener in full.listeners {
     var echoes = List<Echo>()
     for at, echo in listener.echoes {
@@ -76,12 +86,10 @@ pub fn trimmed(full: Report, limit: Int) -> Report {
       if ahead < limit { echoes.push(echo) }
     }
 
-    rows = echoes.map(echo => Echo { ..echo, via: none })
-    names_by_rows.get_or_insert(rows, []).push(listener.name)
     listeners.push(Listener { ..listener, echoes })
   }
 
-  Report { listeners, identical: names_by_rows.values().filter(names => names.size > 1) }
+  report_of(listeners)
 }
 
 // Returns none if a line is of no known kind.
