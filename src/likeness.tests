@@ -30,7 +30,7 @@ test "the pairs are those that comparing every two tables finds" (seed: u64) {
 }
 
 // These are the same size and have one source, so that they fill a tree with many forks.
-test "so they are among many tables whose delays are crowded" (seed: u64) {
+test "crowded tables have the pairs that comparing every two of them finds" (seed: u64) {
   var rng = random.new(seed)
   size = rng.below(4)
   drawn = List.filled_by(150, _ => List.filled_by(size, _ => Row {

@@ -262,7 +262,7 @@ test "any comments are refused just if one hides something behind a break" (
   check_comments([("", first), ("clap\rme ", middle), ("listener l 6 4\u{c}", last)])
 }
 
-test "so is every comment of three pieces" {
+test "every comment of three pieces is refused just if it hides something behind a break" {
   var pieces = List<Piece>()
   for n in 0..line_breaks.size { pieces.push(:line_break(u8(n))) }
   for n in 0..blanks.size { pieces.push(:blank(u8(n))) }

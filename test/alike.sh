@@ -17,7 +17,7 @@ expect_pairs() {
   test "$(grep -c '^alike' out)" = "$count"
 }
 
-# Most points of this field hear no echo of their clap, so their last row is the same.
+# Most points of this field hear no echo of their clap, so only the bell's rows tell them apart.
 cat > field <<'END'
 source bell 200 230
 clap me
@@ -30,7 +30,8 @@ END
 expect_pairs 4341976 96,5,20 field
 expect_pairs 0 0,0,0 field
 
-# Here the last row goes twice across the hall and back, which takes as long from any point.
+# An echo that crosses this hall and comes back takes as long from any point, so the search has to
+# go by the other rows.
 cat > hall <<'END'
 step 0.1
 clap me

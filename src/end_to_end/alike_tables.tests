@@ -56,7 +56,7 @@ test "alike tables are listed in pairs, with only the first of an identical grou
   })
 }
 
-test "rows are paired off in any order" with scenarios {
+test "the rows of alike tables are paired off in any order" with scenarios {
   input = """
     wall 0 -5 0 5 0.1
     wall 9 -5 9 5 0.1
@@ -154,7 +154,7 @@ test "a field has the same pairs whether its clap comes first or last" with scen
   })
 }
 
-test "a hall's points are told apart, though their last rows are the same" with scenarios {
+test "a hall's points are told apart, though one echo is the same at all of them" with scenarios {
   input = """
     step 0.1
     clap me

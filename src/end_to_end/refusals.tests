@@ -2,7 +2,8 @@
 import server/scenarios { CommandResult, run_command }
 import ../main { with_tool }
 
-test "a mistake in the scene exits with 1, and any other with 2" with scenarios {
+test "a mistake in the scene exits with 1, and a missing file or a bad option with 2"
+    with scenarios {
   with_tool(() => {
     expect run_command("", input: "\ndoor 1 2") == CommandResult {
       exit_code: 1,

@@ -4,7 +4,7 @@ import server/scenarios { run_command }
 import ../main { cliff, prints, with_tool }
 import ./report_model { Report, expected_report, random_scene, read_text_report }
 
-test "prints the same as JSON" with scenarios {
+test "--json prints the settings, the tables and the identical groups" with scenarios {
   expected = [
     `{"settings":{"step":3.430,"speed":343.000,"rate":48000,"bounces":3},`,
     `"listeners":[`,
@@ -59,7 +59,7 @@ const two_sources = """
   listener east 4 0
   """
 
-test "with several sources, each row has its own source and its own bounces" with scenarios {
+test "each row of the text has its own source and its own bounces" with scenarios {
   expected = """
     listener west at (-4, 0): 4 paths
     source  delay  direction    energy  via
@@ -82,7 +82,7 @@ test "with several sources, each row has its own source and its own bounces" wit
   })
 }
 
-test "with several sources, so does each row of the JSON" with scenarios {
+test "each row of the JSON has its own source and its own bounces" with scenarios {
   expected = [
     `{"settings":{"step":1.000,"speed":343.000,"rate":48000,"bounces":1},`,
     `"listeners":[`,

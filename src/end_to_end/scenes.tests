@@ -85,7 +85,8 @@ test "an area's points stand among the listeners, and hear what those would" wit
   })
 }
 
-test "a break that hides nothing is read as it always was" with scenarios {
+test "a break that hides nothing is accepted, and a CR outside a comment is a space"
+    with scenarios {
   input = "# a yard\r\r\nwall 0 8 6 8 0.1 # north\r \t\nsource s\r0 4\r\nlistener l 6 4 # last\r"
   expected = """
     listener l at (6, 4): 2 paths
