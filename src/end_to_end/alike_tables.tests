@@ -123,6 +123,43 @@ test "the JSON has the alike pairs, and likeness doesn't chain" with scenarios {
   })
 }
 
+test "the JSON has bounces, identical groups and alike pairs together" with scenarios {
+  input = """
+    wall -1 1 11 1 0.1
+    wall 19 1 21 1 0.15
+    clap me
+    listener c"1 20 0
+    listener a 0 0
+    listener b 10 0
+    listener far 40 0
+    listener farther 50 0
+    """
+  expected = [
+    `{"settings":{"step":1.000,"speed":343.000,"rate":343,"bounces":1},`,
+    `"listeners":[`,
+    `{"name":"c\"1","x":20,"y":0,"echoes":[`
+      + `{"source":"me","delay":0,"direction":null,"energy":1.000000,"via":[]},`
+      + `{"source":"me","delay":2,"direction":0,"energy":0.850000,"via":[[20.000,1.000]]}]},`,
+    `{"name":"a","x":0,"y":0,"echoes":[`
+      + `{"source":"me","delay":0,"direction":null,"energy":1.000000,"via":[]},`
+      + `{"source":"me","delay":2,"direction":0,"energy":0.900000,"via":[[0.000,1.000]]}]},`,
+    `{"name":"b","x":10,"y":0,"echoes":[`
+      + `{"source":"me","delay":0,"direction":null,"energy":1.000000,"via":[]},`
+      + `{"source":"me","delay":2,"direction":0,"energy":0.900000,"via":[[10.000,1.000]]}]},`,
+    `{"name":"far","x":40,"y":0,"echoes":[`
+      + `{"source":"me","delay":0,"direction":null,"energy":1.000000,"via":[]}]},`,
+    `{"name":"farther","x":50,"y":0,"echoes":[`
+      + `{"source":"me","delay":0,"direction":null,"energy":1.000000,"via":[]}]}`,
+    `],`,
+    `"identical":[["a","b"],["far","farther"]],`,
+    `"alike":[["c\"1","a"]]}`,
+  ].join("\n")
+  with_tool(() => {
+    expect run_command("-b 1 -r 343 --json --paths --alike 0,0,10", input: input)
+      == prints(expected)
+  })
+}
+
 test "both reports say so if no tables are alike" with scenarios {
   with_tool(() => {
     expect run_command("cliff --alike 0,0,0").stdout

@@ -53,6 +53,23 @@ test "a mistake in an area exits with 1, and gives its line" with scenarios {
   })
 }
 
+test "a place on a wall that's given later exits with 1, and gives its own line" with scenarios {
+  (input, message) = each(
+    (
+      "source s 2 0\nlistener l 5 5\narea a 1 0 3 0 1\nwall 0 0 4 0 0.1\n",
+      "line 3: every point of this area is on a wall",
+    ),
+    (
+      "listener l 4 0\nsource s 2 0\nwall 0 0 4 0 0.1\n",
+      "line 2: this point is on a wall, so it's on neither side of it",
+    ),
+  )
+  with_tool(() => {
+    expect run_command("", input: input)
+      == CommandResult { exit_code: 1, stderr: "echoes: {message}\n" }
+  })
+}
+
 test "a wall that's hidden in a comment is refused, with its line as LFs count it" with scenarios {
   (options, input, line_number) = each(
     ("", "# divider\rwall 3 0 3 9 0.1\nsource s 0 4\nlistener l 6 4\n", 1),

@@ -1,6 +1,55 @@
 // What each kind of line in a scene does to the tables.
-import server/scenarios { run_command }
+import server/scenarios { run_command, write_file }
 import ../main { prints, with_tool }
+
+test "a path into an inside corner is one row, off the walls of that corner alone" with scenarios {
+  input = """
+    wall 0 0 9 0 0.1
+    wall 0 0 0 9 0.5
+    wall -9 0 0 0 0.9
+    wall 0 -9 0 0 1
+    source s 3 4
+    listener l 6 8
+    """
+  expected = """
+    listener l at (6, 8): 4 paths
+    source  delay  direction    energy  via
+    s          50        217  1.000000  direct
+    s          98        246  0.500000  (0, 5.333)
+    s         124        194  0.900000  (4, 0)
+    s         150        217  0.450000  (0, 0) (0, 0)
+
+    no identical tables
+    """
+  with_tool(() => {
+    expect run_command("-b 2 -r 3430 --paths", input: input) == prints(expected)
+  })
+}
+
+test "a path that runs along a wall or touches its tip is dropped" with scenarios {
+  input = """
+    wall 4 0 6 0 0
+    source s 0 0
+    listener along 10 0
+    listener above 10 1
+    wall -3 4 -3 9 0.1
+    listener tip -6 8
+    """
+  expected = """
+    listener along at (10, 0): 0 paths
+
+    listener above at (10, 1): 1 path
+    source  delay  direction    energy
+    s         100        264  1.000000
+
+    listener tip at (-6, 8): 0 paths
+
+    identical tables (all silent): along tip
+    """
+  with_tool(() => {
+    expect run_command("-b 1 -r 3430", input: input) == prints(expected)
+  })
+}
 
 test "a curtain on a wall deadens the next room too, and one a step in front doesn't"
     with scenarios {
@@ -9,6 +58,33 @@ test "a curtain on a wall deadens the next room too, and one a step in front doe
   with_tool(() => {
     text = run_command("", input: input).stdout
     expect text.contains("a at (5, 3): 1 path\n") and text.contains("b at (5, -3): {next_room}\n")
+  })
+}
+
+test "an energy is rounded up, so the faintest echoes are still listed" with scenarios {
+  input = """
+    wall 0 -1 0 1 0.99
+    wall 3 -1 3 1 0.99
+    clap me
+    listener l 1 0
+    """
+  expected = """
+    listener l at (1, 0): 9 paths
+    source  delay  direction    energy
+    me          0       here  1.000000
+    me          2        270  0.010000
+    me          4         90  0.010000
+    me          6         90  0.000100
+    me          6        270  0.000100
+    me          8        270  0.000001
+    me         10         90  0.000001
+    me         12         90  0.000001
+    me         12        270  0.000001
+
+    no identical tables
+    """
+  with_tool(() => {
+    expect run_command("-b 4 -r 343", input: input) == prints(expected)
   })
 }
 
@@ -82,6 +158,23 @@ test "an area's points stand among the listeners, and hear what those would" wit
     """
   with_tool(() => {
     expect run_command("-b 0 -r 3430", input: input) == prints(expected)
+  })
+}
+
+test "a file may have a byte-order mark, CR LFs and walls that overlap" with scenarios {
+  yard = "\u{feff}step 0.5\r\nwall -9 0 9 0 0.1\r\nwall 1 0 2 0 0.6\r\n"
+    + "source s 0 2\r\nlistener l 3 2\r\n"
+  expected = """
+    listener l at (3, 2): 2 paths
+    source  delay  direction    energy  via
+    s           2        270  1.000000  direct
+    s           3        217  0.400000  (1.5, 0)
+
+    no identical tables
+    """
+  with_tool(() => {
+    write_file("yard.txt", yard)
+    expect run_command("yard.txt -r 1 --speed 1 --paths") == prints(expected)
   })
 }
 

@@ -154,6 +154,47 @@ test "a source with fewer rows than the limit keeps them all" with scenarios {
   })
 }
 
+test "a tie goes to the earlier row, so a swap keeps the delays" with scenarios {
+  input = """
+    wall 0 0 7 0 0.1
+    wall 0 5 7 5 0.1
+    wall 0 0 0 5 0.1
+    wall 7 0 7 5 0.1
+    source a 1 1
+    source b 5 3
+    listener a 1 1
+    listener b 5 3
+    """
+  expected = """
+    listener a at (1, 1): 8 paths
+    source  delay  direction    energy
+    a           0       here  1.000000
+    a          20        180  0.900000
+    a          20        270  0.900000
+    a          80          0  0.900000
+    b          45         63  1.000000
+    b          57        135  0.900000
+    b          63        288  0.900000
+    b          72         34  0.900000
+
+    listener b at (5, 3): 8 paths
+    source  delay  direction    energy
+    a          45        243  1.000000
+    a          57        225  0.900000
+    a          63        252  0.900000
+    a          72        326  0.900000
+    b           0       here  1.000000
+    b          40          0  0.900000
+    b          40         90  0.900000
+    b          60        180  0.900000
+
+    no identical tables
+    """
+  with_tool(() => {
+    expect run_command("-b 2 -r 3430 --strongest 4", input: input) == prints(expected)
+  })
+}
+
 test "both reports read back as the full tables trimmed, on random scenes" with scenarios {
   with_tool(() => {
     for seed in 0..30 {
