@@ -281,6 +281,49 @@ expect parse("step 1\nstep 1") fails Invalid { problem: :second_step, line_numbe
 expect parse("") fails Invalid { problem: :no_source, line_number: none }
 expect parse("source a 0 0") fails Invalid { problem: :no_listener, line_number: none }
 
+// Each line has a mistake that outranks all those above it.
+test "of mistakes on several lines, the kind decides which is reported" {
+  mistakes: List<(Text, Problem)> = [
+    ("listener a 1 0", :on_wall),
+    ("source b 2 0", :on_wall),
+    ("area c 5 5 5 5 1", :point_name_taken),
+    ("area d 3 0 4 0 1", :empty_area),
+    ("listener c:5,5 7 7", :name_taken),
+  ]
+  var text = "clap me\nwall 0 0 9 0 0\nlistener c:5,5 6 6"
+  for at, (line, problem) in mistakes {
+    text.add("\n{line}")
+    line_number = 4 + at
+    expect parse(text) fails Invalid { problem, line_number }
+  }
+
+  expect parse("wall 0 0 9 0 0\narea d 3 0 4 0 1") fails Invalid { problem: :no_source, .. }
+  expect parse("wall 0 0 9 0 0\nsource b 2 0") fails Invalid { problem: :no_listener, .. }
+}
+
+test "of mistakes on one line, hidden text is reported first, and then the leftmost" {
+  expect problem_with(concat([[0xff], "#\rdoor"])) == :hidden_text
+  expect problem_with(each("source a x 1", "source a 1 x")) == :name_taken
+  expect problem_with("area c\u{1b} x 1 2 2 0") == :bad_name
+  expect problem_with(each("area c x 1 2 2 0", "wall x 0 1 1 2")) == :bad_coordinate
+  expect parse("step 1\nstep x") fails Invalid { problem: :second_step, line_number: 2 }
+  expect parse("listener a 1 1\nlistener a x 1") fails Invalid { problem: :name_taken, .. }
+}
+
+test "of several lines that repeat a point's name, the earliest is refused" {
+  (listener, area, other_area) = ("listener a:1,1 9 9", "area a 1 1 1 1 1", "area b 1 1 1 1 1")
+  lines = each((area, area, listener), (area, listener, area), (listener, area, area))
+  expect parse("clap me\n{lines.0}\n{lines.1}\n{lines.2}") fails Invalid {
+    problem: :point_name_taken,
+    line_number: 3,
+  }
+
+  expect parse("clap me\n{area}\n{other_area}\n{other_area}\n{listener}") fails Invalid {
+    problem: :point_name_taken,
+    line_number: 4,
+  }
+}
+
 test "a damaged scene is read or refused, and never crashes" (position: u16, new_byte: u8?) {
   var input = concat([hall, "\nclap me\narea yard -2 0 6 3 2"])
   index = Int(position) % input.size
