@@ -145,38 +145,62 @@ fn hides_text(comment: [u8]) -> Bool {
   false
 }
 
-fn Draft.add_line(edit self, line: [u8], line_number: Int) {
+// The words of a line, up to its comment.
+fn words_of(line: [u8]) -> List<Str> {
   (before_comment, comment) = line.cut('#')
   if comment is some(bytes) and hides_text(bytes) { fail Problem.hidden_text }
   text = before_comment.utf8() else fail Problem.not_utf8
-  words = text.words().list()
+  text.words().list()
+}
+
+fn Draft.add_line(edit self, line: [u8], line_number: Int) {
+  words = words_of(line)
   keyword = words.first() else return
+  rest = words[1..]
   match keyword {
-    "step" => {
-      if @step is not none { fail Problem.second_step }
-      [_, word] = words else fail Problem.bad_step
-      meters = Thousandths.read(word) else fail Problem.bad_step
-      @step = Meters.of(meters) else fail Problem.bad_step
-    }
-    "wall" => @walls.push(parse_wall(words[1..]))
-    "source" => {
-      [_, name, x, y] = words else fail Problem.bad_place
-      check_new_name(@sources, name)
-      @sources[name] = Source { name, point: parse_point(x, y), line_number }
-    }
-    "clap" => {
-      [_, name] = words else fail Problem.bad_clap
-      check_new_name(@sources, name)
-      @sources[name] = Source { name, point: none, line_number }
-    }
-    "listener" => {
-      [_, name, x, y] = words else fail Problem.bad_place
-      check_new_name(@listeners, name)
-      @listeners[name] = Place { name, point: parse_point(x, y), line_number }
-    }
-    "area" => @add_area(words[1..], line_number)
+    "step" => @add_step(rest)
+    "wall" => @add_wall(rest)
+    "source" => @add_source(rest, line_number)
+    "clap" => @add_clap(rest, line_number)
+    "listener" => @add_listener(rest, line_number)
+    "area" => @add_area(rest, line_number)
     else => fail Problem.unknown_word
   }
+}
+
+fn Draft.add_step(edit self, words: [Str]) {
+  if @step is not none { fail Problem.second_step }
+  [word] = words else fail Problem.bad_step
+  meters = Thousandths.read(word) else fail Problem.bad_step
+  @step = Meters.of(meters) else fail Problem.bad_step
+}
+
+fn Draft.add_wall(edit self, words: [Str]) {
+  [x1, y1, x2, y2, word] = words else fail Problem.bad_wall
+  a = parse_point(x1, y1)
+  b = parse_point(x2, y2)
+  share = Hundredths.read(word) else fail Problem.bad_absorption
+  absorption = Absorption.of(share) else fail Problem.bad_absorption
+  wall = Wall.between(a, b, absorption) else fail Problem.crooked_wall
+  @walls.push(wall)
+}
+
+fn Draft.add_source(edit self, words: [Str], line_number: Int) {
+  [name, x, y] = words else fail Problem.bad_place
+  check_new_name(@sources, name)
+  @sources[name] = Source { name, point: parse_point(x, y), line_number }
+}
+
+fn Draft.add_clap(edit self, words: [Str], line_number: Int) {
+  [name] = words else fail Problem.bad_clap
+  check_new_name(@sources, name)
+  @sources[name] = Source { name, point: none, line_number }
+}
+
+fn Draft.add_listener(edit self, words: [Str], line_number: Int) {
+  [name, x, y] = words else fail Problem.bad_place
+  check_new_name(@listeners, name)
+  @listeners[name] = Place { name, point: parse_point(x, y), line_number }
 }
 
 fn Draft.add_area(edit self, words: [Str], line_number: Int) {
@@ -190,15 +214,6 @@ fn Draft.add_area(edit self, words: [Str], line_number: Int) {
   @area_points += area.point_count()
   if @area_points > max_area_points { fail Problem.too_many_points }
   @areas.push(AreaLine { name, area, line_number })
-}
-
-fn parse_wall(words: [Str]) -> Wall {
-  [x1, y1, x2, y2, word] = words else fail Problem.bad_wall
-  a = parse_point(x1, y1)
-  b = parse_point(x2, y2)
-  share = Hundredths.read(word) else fail Problem.bad_absorption
-  absorption = Absorption.of(share) else fail Problem.bad_absorption
-  Wall.between(a, b, absorption) else fail Problem.crooked_wall
 }
 
 fn check_name(name: Str) {
