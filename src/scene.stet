@@ -62,32 +62,8 @@ pub fn Invalid.message(self) -> Text {
   if @line_number is some(number) { "line {number}: {@problem.message}" } else { @problem.message }
 }
 
-data AreaLine { name: Text, area: Area, line_number: Int }
-
-// The area's listening points, which are those that are on no wall.
-fn AreaLine.places(self, walls: [Wall]) -> List<Place> {
-  points = @area.points().filter(point => not is_on_a_wall(walls, point))
-  if points.is_empty() {
-    fail Invalid { problem: :empty_area, line_number: @line_number }
-  }
-
-  points.map(point => Place {
-    name: "{@name}:{point.x},{point.y}",
-    point,
-    line_number: @line_number,
-  })
-}
-
-// The lines that have been read so far.
-data Draft {
-  step: Meters? = none,
-  walls: List<Wall> = [],
-  sources: Map<Text, Source> = Map(),
-  listeners: Map<Text, Place> = Map(),
-  areas: List<AreaLine> = [],
-  area_points: Int = 0,
-}
-
+// Only one mistake is reported, and the order of the steps here decides which. So moving one of
+// them changes what a user is told.
 pub fn parse(input: [u8]) -> Scene {
   var draft = Draft {}, line_number = 0
   for line in (input.strip_prefix("\u{feff}") else input).split('\n') {
@@ -95,39 +71,61 @@ pub fn parse(input: [u8]) -> Scene {
     draft.add_line(line, line_number) catch problem { fail Invalid { problem, line_number } }
   }
 
-  if draft.sources.is_empty() { fail Invalid { problem: :no_source, line_number: none } }
-  listeners = draft.all_listeners()
-  if listeners.is_empty() { fail Invalid { problem: :no_listener, line_number: none } }
-  sources = draft.sources.values()
+  Draft { step, walls, sources, listeners, areas, listener_names, .. } = take draft
+  if sources.is_empty() { fail Invalid { problem: :no_source, line_number: none } }
+  if listeners.is_empty() and areas.is_empty() {
+    fail Invalid { problem: :no_listener, line_number: none }
+  }
+
+  // The rest had to wait until all the walls were known.
+  area_places = fill_areas(areas, walls)
+  check_area_names(listener_names, area_places)
   for source in sources {
-    if source.point is some(point) { check_off_walls(draft.walls, point, source.line_number) }
+    if source.point is some(point) { check_off_walls(walls, point, source.line_number) }
   }
 
-  for place in listeners { check_off_walls(draft.walls, place.point, place.line_number) }
+  for place in listeners { check_off_walls(walls, place.point, place.line_number) }
 
-  Scene { step: draft.step else 1, walls: draft.walls, sources, listeners }
-}
-
-// Puts each area's points among the listeners. That has to wait until all the walls are known.
-fn Draft.all_listeners(self) -> List<Place> {
-  var places = @listeners.values()
-  for line in @areas { places.append(line.places(@walls)) }
+  var places = listeners + area_places
   places.sort_by_int(place => place.line_number)
-
-  var names = Set<Text>()
-  for place in places {
-    if not names.add(place.name) {
-      fail Invalid { problem: :point_name_taken, line_number: place.line_number }
-    }
-  }
-
-  places
+  Scene { step: step else 1, walls, sources, listeners: places }
 }
 
-fn is_on_a_wall(walls: [Wall], point: Point) -> Bool { walls.any(wall => wall.touches(point)) }
+// The lines that have been read so far.
+data Draft {
+  step: Meters? = none,
+  walls: List<Wall> = [],
+  sources: List<Source> = [],
+  listeners: List<Place> = [],
+  areas: List<AreaLine> = [],
+  area_points: Int = 0,
+  source_names: Names = Names {},
+  listener_names: Names = Names {},
+}
 
-fn check_off_walls(walls: [Wall], point: Point, line_number: Int) {
-  if is_on_a_wall(walls, point) { fail Invalid { problem: :on_wall, line_number } }
+data AreaLine { name: Text, area: Area, line_number: Int }
+
+fn Draft.add_line(edit self, line: [u8], line_number: Int) {
+  words = words_of(line)
+  keyword = words.first() else return
+  rest = words[1..]
+  match keyword {
+    "step" => @add_step(rest)
+    "wall" => @add_wall(rest)
+    "source" => @add_source(rest, line_number)
+    "clap" => @add_clap(rest, line_number)
+    "listener" => @add_listener(rest, line_number)
+    "area" => @add_area(rest, line_number)
+    else => fail Problem.unknown_word
+  }
+}
+
+// The words of a line, up to its comment.
+fn words_of(line: [u8]) -> List<Str> {
+  (before_comment, comment) = line.cut('#')
+  if comment is some(bytes) and hides_text(bytes) { fail Problem.hidden_text }
+  text = before_comment.utf8() else fail Problem.not_utf8
+  text.words().list()
 }
 
 // Only LF ends a comment, but an editor may begin a new line at any of these breaks. What follows
@@ -143,29 +141,6 @@ fn hides_text(comment: [u8]) -> Bool {
   }
 
   false
-}
-
-// The words of a line, up to its comment.
-fn words_of(line: [u8]) -> List<Str> {
-  (before_comment, comment) = line.cut('#')
-  if comment is some(bytes) and hides_text(bytes) { fail Problem.hidden_text }
-  text = before_comment.utf8() else fail Problem.not_utf8
-  text.words().list()
-}
-
-fn Draft.add_line(edit self, line: [u8], line_number: Int) {
-  words = words_of(line)
-  keyword = words.first() else return
-  rest = words[1..]
-  match keyword {
-    "step" => @add_step(rest)
-    "wall" => @add_wall(rest)
-    "source" => @add_source(rest, line_number)
-    "clap" => @add_clap(rest, line_number)
-    "listener" => @add_listener(rest, line_number)
-    "area" => @add_area(rest, line_number)
-    else => fail Problem.unknown_word
-  }
 }
 
 fn Draft.add_step(edit self, words: [Str]) {
@@ -187,20 +162,20 @@ fn Draft.add_wall(edit self, words: [Str]) {
 
 fn Draft.add_source(edit self, words: [Str], line_number: Int) {
   [name, x, y] = words else fail Problem.bad_place
-  check_new_name(@sources, name)
-  @sources[name] = Source { name, point: parse_point(x, y), line_number }
+  @source_names.add_new(name, line_number)
+  @sources.push(Source { name, point: parse_point(x, y), line_number })
 }
 
 fn Draft.add_clap(edit self, words: [Str], line_number: Int) {
   [name] = words else fail Problem.bad_clap
-  check_new_name(@sources, name)
-  @sources[name] = Source { name, point: none, line_number }
+  @source_names.add_new(name, line_number)
+  @sources.push(Source { name, point: none, line_number })
 }
 
 fn Draft.add_listener(edit self, words: [Str], line_number: Int) {
   [name, x, y] = words else fail Problem.bad_place
-  check_new_name(@listeners, name)
-  @listeners[name] = Place { name, point: parse_point(x, y), line_number }
+  @listener_names.add_new(name, line_number)
+  @listeners.push(Place { name, point: parse_point(x, y), line_number })
 }
 
 fn Draft.add_area(edit self, words: [Str], line_number: Int) {
@@ -216,19 +191,62 @@ fn Draft.add_area(edit self, words: [Str], line_number: Int) {
   @areas.push(AreaLine { name, area, line_number })
 }
 
-fn check_name(name: Str) {
-  if name.chars.any(letter => letter.is_unsafe_to_print()) { fail Problem.bad_name }
-}
-
-fn check_new_name<T>(taken: Map<Text, T>, name: Str) {
-  check_name(name)
-  if taken.has(name) { fail Problem.name_taken }
-}
-
 fn parse_point(x: Str, y: Str) -> Point { Point { x: parse_coordinate(x), y: parse_coordinate(y) } }
 
 fn parse_coordinate(word: Str) -> Int {
   number = word.to_int() else fail Problem.bad_coordinate
   if number < -max_coordinate or number > max_coordinate { fail Problem.bad_coordinate }
   number
+}
+
+fn check_name(name: Str) {
+  if name.chars.any(letter => letter.is_unsafe_to_print()) { fail Problem.bad_name }
+}
+
+// The names that are in use, each with the earliest line that has it.
+data Names { first_lines: Map<Text, Int> = Map() }
+
+// If another line has this name too, returns the later of the two, which is the one at fault.
+fn Names.add(edit self, name: Str, line_number: Int) -> Int? {
+  edit first = @first_lines.get_or_insert(name, line_number)
+  if first == line_number { return none }
+  later = max(first, line_number)
+  first = min(first, line_number)
+  later
+}
+
+fn Names.add_new(edit self, name: Str, line_number: Int) {
+  check_name(name)
+  if @add(name, line_number) is not none { fail Problem.name_taken }
+}
+
+// Returns the areas' listening points, which are those that are on no wall.
+fn fill_areas(areas: [AreaLine], walls: [Wall]) -> List<Place> {
+  claim if succeeds {
+    every place in result { is_off_walls(walls, place.point) }
+  }
+
+  var places = List<Place>()
+  for AreaLine { name, area, line_number } in areas {
+    points = area.points().filter(point => not is_on_a_wall(walls, point))
+    if points.is_empty() { fail Invalid { problem: :empty_area, line_number } }
+    for point in points {
+      places.push(Place { name: "{name}:{point.x},{point.y}", point, line_number })
+    }
+  }
+
+  places
+}
+
+// `names` has those of the `listener` lines, which may be above or below an area. So this looks at
+// every clash, to find the first line that repeats a name.
+fn check_area_names(take names: Names, places: [Place]) {
+  clashes = places.filter_map(place => names.add(place.name, place.line_number))
+  if clashes.min() is some(line_number) { fail Invalid { problem: :point_name_taken, line_number } }
+}
+
+fn is_on_a_wall(walls: [Wall], point: Point) -> Bool { walls.any(wall => wall.touches(point)) }
+
+fn check_off_walls(walls: [Wall], point: Point, line_number: Int) {
+  if is_on_a_wall(walls, point) { fail Invalid { problem: :on_wall, line_number } }
 }
