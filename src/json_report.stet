@@ -1,14 +1,14 @@
 // Writes the tables as one JSON object, for a game to load. Each listener is on a line of its own.
 import io
 import json { Json }
-import ./acoustics { Bounces, Degrees, Energy, Meters, MetersPerSecond, SamplesPerSecond, Timing }
+import ./acoustics { Bounces, Degrees, Energy, Meters, MetersPerSecond, SamplesPerSecond }
 import ./bounces { Position }
+import ./findings { Findings }
 import ./likeness { Likeness }
 import ./scene { Scene }
 import ./strongest { Limit }
-import ./tables { Table, identical_groups }
 
-data Settings is Json {
+pub data Settings is Json {
   step: Meters,
   speed: MetersPerSecond,
   rate: SamplesPerSecond,
@@ -26,23 +26,8 @@ data Echo is Json {
   via: List<(Position, Position)>?,
 }
 
-pub fn write(
-  scene: Scene,
-  timing: Timing,
-  bounces: Bounces,
-  strongest: Limit?,
-  tables: [Table],
-  alike: Likeness?,
-  add: fn([u8]) fails io.Error,
-) {
-  settings = Settings {
-    step: timing.step,
-    speed: timing.speed,
-    rate: timing.rate,
-    bounces,
-    strongest,
-  }
-
+pub fn write(scene: Scene, settings: Settings, findings: Findings, add: fn([u8]) fails io.Error) {
+  tables = findings.tables
   add("\{\"settings\":{json.encode(settings)},\n\"listeners\":[")
   for i, place in scene.listeners {
     var echoes = List<Echo>()
@@ -60,9 +45,9 @@ pub fn write(
     add(json.encode(Listener { name: place.name, x: place.point.x, y: place.point.y, echoes }))
   }
 
-  names = identical_groups(tables).map(group => group.map(i => copy scene.listeners[i].name))
+  names = findings.identical_groups.map(group => group.map(i => copy scene.listeners[i].name))
   add("\n],\n\"identical\":{json.encode(names)}")
-  if alike is some(likeness) { write_pairs(scene, likeness, add) }
+  if findings.alike is some(likeness) { write_pairs(scene, likeness, add) }
   add("}\n")
 }
 

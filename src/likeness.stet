@@ -3,7 +3,7 @@
 import parallel
 import ./delay_tree { DelayTree, are_near }
 import ./pairings { are_alike, can_pair_off }
-import ./tables { Row, Table, are_in_order }
+import ./tables { Row, Table, are_identical_groups, are_in_order }
 import ./tolerances { Tolerance }
 
 // Enough points to keep the cores busy.
@@ -18,8 +18,7 @@ pub type Likeness {
   index: Map<List<Size>, DelayTree>,
 }
   claim every table in @tables { are_in_order(table.rows) }
-  claim @is_taking_part.size == @tables.size
-  claim every i in 0..@tables.size { @is_taking_part[i] == takes_part(@tables, i) }
+  claim marks_those_taking_part(@is_taking_part, @tables)
   claim every _, tree in @index { has_only_those_taking_part(tree, @tables) }
   claim every at in 0..@tables.size {
     if takes_part(@tables, at) { is_indexed(@index, @tables[at].rows, at) }
@@ -29,6 +28,10 @@ pub type Likeness {
 spec fn takes_part(tables: [Table], at: Int) -> Bool {
   opaque
   0 <= at < tables.size and every earlier in 0..at { tables[earlier].rows != tables[at].rows }
+}
+
+spec fn marks_those_taking_part(marks: [Bool], tables: [Table]) -> Bool {
+  marks.size == tables.size and every at in 0..tables.size { marks[at] == takes_part(tables, at) }
 }
 
 spec fn has_only_those_taking_part(tree: DelayTree, tables: [Table]) -> Bool {
@@ -43,50 +46,80 @@ spec fn is_indexed(index: Map<List<Size>, DelayTree>, rows: [Row], at: Int) -> B
 
 fn sources_of(rows: [Row]) -> List<Size> { rows.map(row => row.source) }
 
-pub fn Likeness.new(tables: [Table], tolerance: Tolerance) -> Likeness {
+pub fn Likeness.new(tables: [Table], groups: [List<Int>], tolerance: Tolerance) -> Likeness {
   proved require every table in tables { are_in_order(table.rows) }
+  proved require are_identical_groups(groups, tables)
   claim result.tables == tables and result.tolerance == tolerance
 
-  var seen = Set<List<Row>>(), is_taking_part = List<Bool>(), groups = Map<List<Size>, List<Int>>()
-  for position, table in tables {
-    invariant is_taking_part.size == position
-    invariant every _, group in groups {
-      group.all_distinct(i => i)
-        and every i in group { 0 <= i < position and takes_part(tables, i) }
-    }
+  is_taking_part = mark_those_taking_part(tables, groups)
+  index = build_index(tables, group_by_sources(tables, is_taking_part))
+  Likeness { tables, tolerance, is_taking_part, index }
+}
 
-    invariant every i in 0..position {
-      if takes_part(tables, i) {
-        groups.get(sources_of(tables[i].rows)) is some(group) and group.has(i)
+fn mark_those_taking_part(tables: [Table], groups: [List<Int>]) -> List<Bool> {
+  proved require are_identical_groups(groups, tables)
+  claim marks_those_taking_part(result, tables)
+
+  repeats = groups.flat_map(group => copy group[1..])
+  prove every group in groups {
+    every at in group[1..] { not takes_part(tables, at) }
+  } by {
+    prove group[0] < at and tables[group[0]].rows == tables[at].rows
+  }
+
+  prove every at in repeats { not takes_part(tables, at) }
+  var marks = List.filled(tables.size, true)
+  for at in repeats { marks[at] = false }
+  marks
+}
+
+// Whether each point that takes part is listed under its table's sources, and no other point is.
+spec fn are_by_sources(lists: Map<List<Size>, List<Int>>, tables: [Table], end: Int) -> Bool {
+  (every _, positions in lists {
+    positions.all_distinct(at => at)
+      and every at in positions { at < end and takes_part(tables, at) }
+  })
+    and every at in 0..end {
+      if takes_part(tables, at) {
+        lists.get(sources_of(tables[at].rows)) is some(positions) and positions.has(at)
       }
     }
+}
 
-    invariant every i in 0..position { is_taking_part[i] == takes_part(tables, i) }
-    invariant every i in 0..position { seen.has(tables[i].rows) }
-    invariant every rows in seen {
-      any i in 0..position { tables[i].rows == rows }
-    }
+fn group_by_sources(tables: [Table], is_taking_part: [Bool]) -> Map<List<Size>, List<Int>> {
+  proved require marks_those_taking_part(is_taking_part, tables)
+  claim are_by_sources(result, tables, tables.size)
 
-    is_first = seen.add(table.rows)
-    is_taking_part.push(is_first)
-    if is_first {
-      groups.get_or_insert(sources_of(table.rows), []).push(position)
-    }
+  var lists = Map<List<Size>, List<Int>>()
+  for at, table in tables {
+    invariant are_by_sources(lists, tables, at)
+
+    if is_taking_part[at] { lists.get_or_insert(sources_of(table.rows), []).push(at) }
+  }
+
+  lists
+}
+
+fn build_index(tables: [Table], lists: Map<List<Size>, List<Int>>) -> Map<List<Size>, DelayTree> {
+  proved require are_by_sources(lists, tables, tables.size)
+  claim every _, tree in result { has_only_those_taking_part(tree, tables) }
+  claim every at in 0..tables.size {
+    if takes_part(tables, at) { is_indexed(result, tables[at].rows, at) }
   }
 
   var index = Map<List<Size>, DelayTree>()
-  for sources, group in groups {
+  for sources, positions in lists {
     invariant every _, tree in index { has_only_those_taking_part(tree, tables) }
-    invariant every i in 0..tables.size {
-      if takes_part(tables, i) {
-        _rest.has(sources_of(tables[i].rows)) or is_indexed(index, tables[i].rows, i)
+    invariant every at in 0..tables.size {
+      if takes_part(tables, at) {
+        _rest.has(sources_of(tables[at].rows)) or is_indexed(index, tables[at].rows, at)
       }
     }
 
-    index[sources] = DelayTree(tables, group)
+    index[sources] = DelayTree(tables, positions)
   }
 
-  Likeness { tables, tolerance, is_taking_part, index }
+  index
 }
 
 spec fn Likeness.is_pair(self, first: Int, second: Int) -> Bool {

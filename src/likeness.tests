@@ -1,9 +1,11 @@
 import random
 import ./likeness_model
+import ./tables { identical_groups }
 
 fn pairs(tables: [Table], tolerance: Tolerance) -> List<(Int, Int)> {
   var found = List<(Int, Int)>()
-  Likeness(tables, tolerance).each_pair((first, second) => found.push((first, second)))
+  Likeness(tables, identical_groups(tables), tolerance)
+    .each_pair((first, second) => found.push((first, second)))
   found
 }
 
@@ -56,7 +58,8 @@ test "no pair is lost, repeated or out of order at the end of a batch" {
 
 // Each table is near at most two others, so the search has no need to look at many.
 fn check_few_candidates(tables: [Table]) {
-  likeness = Likeness(tables, Tolerance { samples: 1, degrees: 0, percent: 0 })
+  likeness =
+    Likeness(tables, identical_groups(tables), Tolerance { samples: 1, degrees: 0, percent: 0 })
   for table in tables { expect likeness.candidates(table.rows).size <= 30 }
 }
 

@@ -2,9 +2,9 @@
 import cli
 import io
 import system
-import ./acoustics { Bounces, MetersPerSecond, SamplesPerSecond, Timing }
+import ./acoustics { Bounces, Meters, MetersPerSecond, SamplesPerSecond, Timing }
+import ./findings { Findings }
 import ./json_report
-import ./likeness { Likeness }
 import ./scene
 import ./strongest { Limit }
 import ./tables
@@ -39,19 +39,25 @@ Options is cli.Cli {
 }
 
 // Either report is given the right tables for its scene, and for the options that were asked for.
-claim before text_report.write(plan, found, alike, _) { are_as_asked(found, alike, plan) }
-claim before json_report.write(plan, _, _, _, found, alike, _) { are_as_asked(found, alike, plan) }
+claim before text_report.write(plan, findings, _) { are_as_asked(findings, plan) }
+claim before json_report.write(plan, _, findings, _) { are_as_asked(findings, plan) }
 
-spec fn are_as_asked(found: [tables.Table], alike: Likeness?, plan: scene.Scene) -> Bool {
+spec fn are_as_asked(findings: Findings, plan: scene.Scene) -> Bool {
   any cli.read<Options>(_, _, _, _, _) returned options {
     timing = Timing { step: plan.step, speed: options.speed, rate: options.rate }
-    tables.are_right(found, plan, timing, options.bounces, options.strongest)
-      and every table in found { (table.paths is not none) == options.paths }
-      and if alike is some(likeness) {
-        likeness.tables == found and options.alike == likeness.tolerance
-      } else {
-        options.alike is none
-      }
+    tables.are_right(findings.tables, plan, timing, options.bounces, options.strongest)
+      and every table in findings.tables { (table.paths is not none) == options.paths }
+      and findings.alike?.tolerance == options.alike
+  }
+}
+
+fn Options.json_settings(self, step: Meters) -> json_report.Settings {
+  json_report.Settings {
+    step,
+    speed: @speed,
+    rate: @rate,
+    bounces: @bounces,
+    strongest: @strongest,
   }
 }
 
@@ -69,12 +75,12 @@ fn main() -> u8 {
 
   timing = Timing { step: plan.step, speed: options.speed, rate: options.rate }
   found = tables.build(plan, timing, options.bounces, options.paths, options.strongest)
-  alike = if options.alike is some(tolerance) { Likeness(found, tolerance) } else { none }
+  findings = Findings(found, options.alike)
   io.with_stdout(add => {
     if options.json {
-      json_report.write(plan, timing, options.bounces, options.strongest, found, alike, add)
+      json_report.write(plan, options.json_settings(plan.step), findings, add)
     } else {
-      text_report.write(plan, found, alike, add)
+      text_report.write(plan, findings, add)
     }
   }) catch e {
     return report_error(3, "the output is incomplete: {e}")

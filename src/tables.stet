@@ -111,31 +111,34 @@ pub fn build(
   tables
 }
 
-// Returns each set of two or more tables that have the same rows, as positions in `tables`.
-pub fn identical_groups(tables: [Table]) -> List<List<Int>> {
-  claim every group in result {
+// Whether these are the sets of two or more tables that have the same rows. Each has positions
+// in `tables`, and begins with the earliest.
+pub spec fn are_identical_groups(groups: [List<Int>], tables: [Table]) -> Bool {
+  (every group in groups {
     group.size > 1 and group.all_distinct(i => i) and every i in group {
-      0 <= i < tables.size and tables[i].rows == tables[group[0]].rows
+      0 <= group[0] <= i < tables.size and tables[i].rows == tables[group[0]].rows
     }
-  }
-
-  claim every i in 0..tables.size {
-    every j in 0..i {
-      if tables[i].rows == tables[j].rows {
-        any group in result { group.has(i) and group.has(j) }
+  })
+    and (every i in 0..tables.size {
+      every j in 0..i {
+        if tables[i].rows == tables[j].rows {
+          any group in groups { group.has(i) and group.has(j) }
+        }
       }
-    }
-  }
+    })
+    // A set isn't listed twice, or in pieces.
+    and groups.all_distinct(group => tables[group[0]].rows)
+}
 
-  // A set isn't listed twice, or in pieces.
-  claim result.all_distinct(group => tables[group[0]].rows)
+pub fn identical_groups(tables: [Table]) -> List<List<Int>> {
+  claim are_identical_groups(result, tables)
 
   var groups = Map<List<Row>, List<Int>>()
   for at, table in tables {
     invariant every rows, group in groups {
       group.size > 0
         and group.all_distinct(i => i)
-        and (every i in group { 0 <= i < at and tables[i].rows == rows })
+        and (every i in group { 0 <= group[0] <= i < at and tables[i].rows == rows })
     }
 
     invariant every i in 0..at { groups.get(tables[i].rows) is some(group) and group.has(i) }

@@ -2,11 +2,13 @@
 import io
 import unicode
 import ./bounces { Bounce }
+import ./findings { Findings }
 import ./likeness { Likeness }
 import ./scene { Scene }
-import ./tables { Table, identical_groups }
+import ./tables { Table }
 
-pub fn write(scene: Scene, tables: [Table], alike: Likeness?, add: fn([u8]) fails io.Error) {
+pub fn write(scene: Scene, findings: Findings, add: fn([u8]) fails io.Error) {
+  tables = findings.tables
   for i, listener in scene.listeners {
     if i > 0 { add("\n") }
     count = tables[i].rows.size.with_noun("path", "paths")
@@ -14,7 +16,7 @@ pub fn write(scene: Scene, tables: [Table], alike: Likeness?, add: fn([u8]) fail
     if not tables[i].rows.is_empty() { add(columns(scene, tables[i])) }
   }
 
-  groups = identical_groups(tables)
+  groups = findings.identical_groups
   add(if groups.is_empty() { "\nno identical tables\n" } else { "\n" })
   for group in groups {
     names = group.map(i => scene.listeners[i].name).join(" ")
@@ -22,7 +24,7 @@ pub fn write(scene: Scene, tables: [Table], alike: Likeness?, add: fn([u8]) fail
     add("identical tables{note}: {names}\n")
   }
 
-  if alike is some(likeness) { write_pairs(scene, likeness, add) }
+  if findings.alike is some(likeness) { write_pairs(scene, likeness, add) }
 }
 
 fn write_pairs(scene: Scene, likeness: Likeness, add: fn([u8]) fails io.Error) {
