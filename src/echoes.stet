@@ -130,19 +130,3 @@ proof fn audible_paths_are_offered(sound: Sound, listener: Point, legs: [Leg], o
     )
   }
 }
-
-// With source and listener swapped, an echo's path is accepted again, and has the same delay.
-pub proof fn swapping_keeps_a_delay(
-  walls: [Wall],
-  timing: Timing,
-  a: Point,
-  b: Point,
-  offset: Offset,
-) {
-  claim if routes.trace(walls, a, b, offset) is some(legs) {
-    routes.trace(walls, b, a, routes.offset_back(offset, legs)) is not none
-      and timing.delay(routes.offset_back(offset, legs)) == timing.delay(offset)
-  }
-
-  routes.tracing_is_reversible(walls, a, b, offset)
-}

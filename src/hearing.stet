@@ -71,41 +71,6 @@ pub spec fn Hearing.swapped(self) -> Hearing {
 
 pub spec fn delays_of(heard: [Echo]) -> [Int] { heard.map(echo => echo.delay) }
 
-// Swapping source and listener gives the same list of delays.
-pub proof fn swapping_keeps_every_delay(rule: Hearing, there: [Echo], back: [Echo]) {
-  require rule.is_exactly(there), rule.swapped().is_exactly(back)
-  claim there.size == back.size
-  claim every i in 0..there.size { there[i].delay == back[i].delay }
-
-  prove every i in 0..there.size { i < back.size and back[i].delay <= there[i].delay } by {
-    as_many_come_back(rule, there, back, i)
-  }
-
-  prove every i in 0..back.size { i < there.size and there[i].delay <= back[i].delay } by {
-    as_many_come_back(rule.swapped(), back, there, i)
-  }
-}
-
-// The echoes up to `last` all have different twins in `back`, and none of those is later than it.
-proof fn as_many_come_back(rule: Hearing, there: [Echo], back: [Echo], last: Int) {
-  require rule.is_exactly(there), rule.swapped().is_exactly(back), 0 <= last < there.size
-  claim last < back.size and back[last].delay <= there[last].delay
-
-  early = there[..=last]
-  prove every echo in early {
-    0 <= rule.twin_in(back, echo) < back.size
-      and back[rule.twin_in(back, echo)].delay <= there[last].delay
-      and rule.swapped().offset_back(back[rule.twin_in(back, echo)]) == echo.offset
-  } by {
-    echo_has_a_twin(rule, echo, back)
-  }
-
-  prove early.all_distinct(echo => rule.twin_in(back, echo))
-  if last >= back.size or back[last].delay > there[last].delay {
-    pigeonhole_in_range(early, echo => rule.twin_in(back, echo), 0, last)
-  }
-}
-
 // The part of an echo that's the same in both directions.
 pub data Arrival { delay: Int, energy: Energy }
 

@@ -109,22 +109,12 @@ pub spec fn offset_back(offset: Offset, legs: [Leg]) -> Offset {
   }
 }
 
-// If a path is accepted from one end, the same path is accepted from the other.
-pub proof fn tracing_is_reversible(walls: [Wall], a: Point, b: Point, offset: Offset) {
-  claim if trace(walls, a, b, offset) is some(legs) {
-    trace(walls, b, a, offset_back(offset, legs)) is some(back) and is_way_back(legs, back)
-  }
-
-  if trace(walls, a, b, offset) is some(legs) and offset != Offset { x: 0, y: 0 } {
-    routes_are_reversible(walls, legs, a, b, offset)
-  }
-}
-
 // The legs of a route that ends at `end`, run from there to its start.
 pub spec fn route_back(legs: [Leg], end: Point, offset: Offset) -> [Leg] {
   rays.way_back(legs, Stretch.of(offset).point(end))
 }
 
+// A real path is real from its other end too.
 pub proof fn routes_are_reversible(walls: [Wall], legs: [Leg], a: Point, b: Point, offset: Offset) {
   require is_route(walls, legs, a, b, offset)
   claim is_way_back(legs, route_back(legs, b, offset))

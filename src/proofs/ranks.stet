@@ -24,13 +24,12 @@ proof fn same_delays_are_kept(
   require are_kept(kept_there, there, limit), are_kept(kept_back, back, limit)
   claim delays_of(kept_there) == delays_of(kept_back)
 
+  hearing.swapping_keeps_every_arrival(rule, there, back)
   if limit is some(most) {
-    hearing.swapping_keeps_every_arrival(rule, there, back)
     same_arrivals_are_kept(there, kept_there, back, kept_back, most)
-    same_arrivals_have_the_same_delays(kept_there, kept_back)
-  } else {
-    hearing.swapping_keeps_every_delay(rule, there, back)
   }
+
+  same_arrivals_have_the_same_delays(kept_there, kept_back)
 }
 
 proof fn same_arrivals_are_kept(
