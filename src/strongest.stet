@@ -1,8 +1,6 @@
 // Chooses which of a source's echoes to list, when a game can play only so many.
-part proofs/ranks
-
 import ./echoes { Echo }
-import ./hearing { Arrival, Hearing, arrivals, delays_of }
+import ./hearing { Hearing }
 
 // The most rows that a table lists of one source.
 pub type Limit = Int where 1 <= it <= 1_000_000
@@ -22,7 +20,7 @@ pub spec fn are_kept(kept: [Echo], heard: [Echo], limit: Limit?) -> Bool {
 }
 
 // Whether `kept` has the echoes at those positions, unchanged, once each and in their old order.
-spec fn are_at(kept: [Echo], heard: [Echo], positions: [Int]) -> Bool {
+pub spec fn are_at(kept: [Echo], heard: [Echo], positions: [Int]) -> Bool {
   positions.size == kept.size
     and (every i, at in positions { 0 <= at < heard.size and kept[i] == heard[at] })
     and every j in 0..positions.size {
@@ -31,7 +29,7 @@ spec fn are_at(kept: [Echo], heard: [Echo], positions: [Int]) -> Bool {
 }
 
 // Whether each echo at those positions is stronger than every other, or as strong and before it.
-spec fn outrank_the_rest(heard: [Echo], positions: [Int]) -> Bool {
+pub spec fn outrank_the_rest(heard: [Echo], positions: [Int]) -> Bool {
   every i, echo in heard {
     every j, other in heard {
       if positions.has(i) and not positions.has(j) {
@@ -62,23 +60,4 @@ pub fn keep(take heard: List<Echo>, limit: Limit?) -> List<Echo> {
   kept = positions.map(at => copy heard[at])
   prove are_at(kept, heard, positions)
   kept
-}
-
-// With source and listener swapped, the echoes that are listed have the same delays.
-pub proof fn swapping_keeps_the_delays(rule: Hearing, limit: Limit?, there: [Echo], back: [Echo]) {
-  require are_listed(there, rule, limit), are_listed(back, rule.swapped(), limit)
-  claim delays_of(there) == delays_of(back)
-
-  prove every heard: List<Echo> {
-    every heard_back: List<Echo> {
-      if rule.is_exactly(heard)
-          and rule.swapped().is_exactly(heard_back)
-          and are_kept(there, heard, limit)
-          and are_kept(back, heard_back, limit) {
-        delays_of(there) == delays_of(back)
-      }
-    }
-  } by {
-    same_delays_are_kept(rule, limit, heard, there, heard_back, back)
-  }
 }

@@ -4,7 +4,7 @@ part proofs/rows
 import ./acoustics { Bounces, Degrees, Energy, Timing }
 import ./bounces { Bounce }
 import ./echoes { Echo, Sound }
-import ./hearing { Hearing, delays_of }
+import ./hearing { Hearing, is_by_delay }
 import ./scene { Place, Scene, Source }
 import ./strongest { Limit, are_listed }
 
@@ -30,7 +30,7 @@ pub spec fn are_in_order(rows: [Row]) -> Bool {
 fn Table.add(edit self, source: Size, take heard: List<Echo>, limit: Limit?) {
   proved require @is_well_formed(source, @paths is not none)
   claim @is_well_formed(source + 1, (old @paths) is not none)
-  claim if strongest.is_by_delay(old heard) and are_in_order(old @rows) { are_in_order(@rows) }
+  claim if is_by_delay(old heard) and are_in_order(old @rows) { are_in_order(@rows) }
   claim every rule: Hearing {
     if rule.is_exactly(old heard) { @follows(source, rule, limit) }
   }
@@ -147,32 +147,4 @@ pub fn identical_groups(tables: [Table]) -> List<List<Int>> {
   }
 
   groups.values().filter(group => group.size > 1)
-}
-
-// Take a source's rows in a listener's table. With the two swapped, in this scene or another with
-// the same walls and limit, the rows have the same delays.
-pub proof fn swapping_keeps_the_delays(
-  rule: Hearing,
-  limit: Limit?,
-  there: Table,
-  a: Size,
-  back: Table,
-  b: Size,
-) {
-  require there.follows(a, rule, limit), back.follows(b, rule.swapped(), limit)
-  claim there.delays_from(a) == back.delays_from(b)
-
-  prove every kept: List<Echo> {
-    every kept_back: List<Echo> {
-      if are_listed(kept, rule, limit) and are_listed(kept_back, rule.swapped(), limit) {
-        delays_of(kept) == delays_of(kept_back)
-      }
-    }
-  } by {
-    strongest.swapping_keeps_the_delays(rule, limit, kept, kept_back)
-  }
-
-  // Each table's rows have the delays of such a list.
-  rows_have_the_delays(there, a, rule, limit)
-  rows_have_the_delays(back, b, rule.swapped(), limit)
 }

@@ -1,7 +1,5 @@
-// Which delays are kept depends only on the echoes' delays and energies, which a swap leaves alone.
-part of strongest
-
-pub spec fn is_by_delay(heard: [Echo]) -> Bool { heard.sorted((a, b) => a.delay < b.delay) }
+// Which arrivals `--strongest` keeps depends only on the arrivals that it's given.
+part of swapping
 
 // Whether `a` is stronger than `b`, or as strong and sooner. `or_ties` also allows it to be equal.
 spec fn leads(a: Arrival, b: Arrival, or_ties: Bool) -> Bool {
@@ -10,26 +8,6 @@ spec fn leads(a: Arrival, b: Arrival, or_ties: Bool) -> Bool {
 
 spec fn leader_count(heard: [Echo], arrival: Arrival, or_ties: Bool) -> Int {
   heard.count(echo => leads(Arrival.of(echo), arrival, or_ties))
-}
-
-proof fn same_delays_are_kept(
-  rule: Hearing,
-  limit: Limit?,
-  there: [Echo],
-  kept_there: [Echo],
-  back: [Echo],
-  kept_back: [Echo],
-) {
-  require rule.is_exactly(there), rule.swapped().is_exactly(back)
-  require are_kept(kept_there, there, limit), are_kept(kept_back, back, limit)
-  claim delays_of(kept_there) == delays_of(kept_back)
-
-  hearing.swapping_keeps_every_arrival(rule, there, back)
-  if limit is some(most) {
-    same_arrivals_are_kept(there, kept_there, back, kept_back, most)
-  }
-
-  same_arrivals_have_the_same_delays(kept_there, kept_back)
 }
 
 proof fn same_arrivals_are_kept(
@@ -123,14 +101,4 @@ proof fn leaders_are_kept_or_left_out(
       or_ties,
     )
   }
-}
-
-proof fn same_arrivals_have_the_same_delays(a: [Echo], b: [Echo]) {
-  require is_permutation(arrivals(a), arrivals(b)), is_by_delay(a), is_by_delay(b)
-  claim delays_of(a) == delays_of(b)
-
-  permutation_map(arrivals(a), arrivals(b), arrival => arrival.delay)
-  prove arrivals(a).map(arrival => arrival.delay) == delays_of(a)
-  prove arrivals(b).map(arrival => arrival.delay) == delays_of(b)
-  permutation_sorted(delays_of(a), delays_of(b), (x, y) => x < y)
 }

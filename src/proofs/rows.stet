@@ -26,7 +26,7 @@ spec fn Table.shows(self, at: Int, source: Int, echo: Echo) -> Bool {
 }
 
 // Whether the rows from `start` on are these echoes, between those of earlier and later sources.
-spec fn Table.lists_at(self, start: Int, source: Int, heard: [Echo]) -> Bool {
+pub spec fn Table.lists_at(self, start: Int, source: Int, heard: [Echo]) -> Bool {
   0 <= start <= @rows.size - heard.size
     and (every at in 0..start { @rows[at].source < source })
     and (every i, echo in heard { @shows(start + i, source, echo) })
@@ -73,32 +73,4 @@ pub spec fn are_right(
         tables[i].follows(source, hearing_in(scene, timing, max_bounces, place, listener), limit)
       }
   }
-}
-
-pub spec fn Table.delays_from(self, source: Int) -> [Int] {
-  @rows.filter(row => row.source == source).map(row => row.delay)
-}
-
-proof fn rows_have_the_delays(table: Table, source: Int, rule: Hearing, limit: Limit?) {
-  require table.follows(source, rule, limit)
-  claim any kept: List<Echo> {
-    are_listed(kept, rule, limit) and table.delays_from(source) == delays_of(kept)
-  }
-
-  prove every heard: List<Echo> {
-    every start: Int {
-      if table.lists_at(start, source, heard) { table.delays_from(source) == delays_of(heard) }
-    }
-  } by {
-    listed_rows_have_the_delays(table, start, source, heard)
-  }
-}
-
-proof fn listed_rows_have_the_delays(table: Table, start: Int, source: Int, heard: [Echo]) {
-  require table.lists_at(start, source, heard)
-  claim table.delays_from(source) == delays_of(heard)
-
-  end = start + heard.size
-  prove table.rows[..start].filter(row => row.source == source).is_empty()
-  prove table.rows[end..].filter(row => row.source == source).is_empty()
 }
