@@ -68,8 +68,8 @@ pub fn direction(offset: Offset) -> Degrees? {
 }
 
 // With more bounces, an energy's exact product wouldn't fit in an Int.
-pub const max_bounces = 8
-pub type Bounces = Int where 0 <= it <= max_bounces
+pub const highest_bounce_count = 8
+pub type BounceCount = Int where 0 <= it <= highest_bounce_count
 pub type Energy = Decimal(6)
 
 // The exact share of the energy that's left, as a numerator and a denominator.
@@ -89,7 +89,7 @@ pub spec fn is_energy_after(energy: Energy, absorptions: [Absorption]) -> Bool {
 // The share of the energy that's left after a bounce at each of these. It's rounded up, so that
 // only a wall that absorbs everything leaves 0.
 pub fn energy_after(absorptions: [Absorption]) -> Energy {
-  require absorptions.size <= max_bounces
+  require absorptions.size <= highest_bounce_count
   claim is_energy_after(result, absorptions)
   claim 0 <= result <= 1
   claim (result == 0) == any absorption in absorptions { absorption == 1 }

@@ -1,4 +1,4 @@
-import ./samples { at, wall }
+import ./floor_plans { at, wall }
 
 const north = Heading { x: 0, y: 1 }
 const northeast = Heading { x: 1, y: 1 }

@@ -1,6 +1,6 @@
 // Finds all that a listener hears of one source.
-import ./acoustics { Bounces, Degrees, Energy, Timing }
-import ./bounces { Bounce }
+import ./acoustics { BounceCount, Degrees, Energy, Timing }
+import ./bouncing { Bounce }
 import ./grid { Point, Wall }
 import ./hearing { Hearing }
 import ./images { Images }
@@ -21,12 +21,12 @@ pub type Sound {
   walls: [Wall],
   source: Point,
   timing: Timing,
-  max_bounces: Bounces,
+  max_bounces: BounceCount,
   images: Images,
 }
   claim @images.are_complete(@walls, @source, @max_bounces)
 
-pub fn Sound.new(walls: [Wall], source: Point, timing: Timing, max_bounces: Bounces) -> Sound {
+pub fn Sound.new(walls: [Wall], source: Point, timing: Timing, max_bounces: BounceCount) -> Sound {
   claim every listener: Point {
     identical(result.hearing_at(listener), Hearing { walls, source, listener, timing, max_bounces })
   }
@@ -49,18 +49,18 @@ fn Sound.echo_from(self, listener: Point, offset: Offset) -> Echo? {
   }
 
   legs = try routes.trace(@walls, listener, @source, offset)
-  path = bounces.along(@walls, legs, offset)
+  bounces = bouncing.along(@walls, legs, offset)
 
   // No image is known to have too many bounces, but the mirroring is only proved to miss none.
-  if path.size > @max_bounces { return none }
-  energy = acoustics.energy_after(path.map(bounce => bounce.absorption))
+  if bounces.size > @max_bounces { return none }
+  energy = acoustics.energy_after(bounces.map(bounce => bounce.absorption))
   if energy == 0 { return none }
   Echo {
     offset,
     delay: @timing.delay(offset),
     direction: acoustics.direction(offset),
     energy,
-    bounces: path,
+    bounces,
   }
 }
 

@@ -1,13 +1,13 @@
 import random
+import ./floor_plans { at, room, wall }
 import ./grid { Absorption }
 import ./model
-import ./samples { at, room, wall }
 import ./strongest
 
 // A sample is a thousandth of a step, so a delay reads as a distance.
 const timing = Timing { step: 1, speed: 1, rate: 1000 }
 
-fn heard(walls: [Wall], source: Point, listener: Point, max_bounces: Bounces) -> List<Echo> {
+fn heard(walls: [Wall], source: Point, listener: Point, max_bounces: BounceCount) -> List<Echo> {
   Sound(walls, source, timing, max_bounces).heard_at(listener)
 }
 
@@ -81,7 +81,7 @@ test "an empty room has every echo once" (
   y1: Inside,
   x2: Inside,
   y2: Inside,
-  n: Bounces,
+  n: BounceCount,
 ) {
   expect heard(room(6, 6), at(x1, y1), at(x2, y2), n).size == 2 * n * n + 2 * n + 1
 }
@@ -119,7 +119,7 @@ fn Plan.moved(self, x: Int, y: Int) -> Plan {
   }
 }
 
-fn expect_same_as_model(walls: [Wall], source: Point, listener: Point, max_bounces: Bounces) {
+fn expect_same_as_model(walls: [Wall], source: Point, listener: Point, max_bounces: BounceCount) {
   found =
     heard(walls, source, listener, max_bounces).sorted_by(echo => (echo.offset.x, echo.offset.y))
   expected = model.heard(walls, source, listener, max_bounces).sorted_by(echo => (echo.dx, echo.dy))
@@ -152,7 +152,7 @@ test "the echoes are those that a plain model finds" {
 }
 
 // For every two points of a random plan, passes on what each hears of a source at the other.
-fn each_swap(seed: u64, max_bounces: Bounces, check: fn([Echo], [Echo])) {
+fn each_swap(seed: u64, max_bounces: BounceCount, check: fn([Echo], [Echo])) {
   plan = random_plan(seed)
   sounds = plan.points.map(point => Sound(plan.walls, point, timing, max_bounces))
   for i, a in plan.points {
@@ -160,14 +160,17 @@ fn each_swap(seed: u64, max_bounces: Bounces, check: fn([Echo], [Echo])) {
   }
 }
 
-test "swapping source and listener keeps every delay and energy" (seed: u64, max_bounces: Bounces) {
+test "swapping source and listener keeps every delay and energy" (
+  seed: u64,
+  max_bounces: BounceCount,
+) {
   each_swap(seed, max_bounces, (there, back) => {
     expect there.map(echo => (echo.delay, echo.energy)).sorted()
       == back.map(echo => (echo.delay, echo.energy)).sorted()
   })
 }
 
-test "a swap keeps the delays of the strongest echoes" (seed: u64, max_bounces: Bounces) {
+test "a swap keeps the delays of the strongest echoes" (seed: u64, max_bounces: BounceCount) {
   each_swap(seed, max_bounces, (there, back) => {
     for limit in [1, 2, 3, 4, 7, 20] {
       expect strongest.keep(there, limit).map(echo => echo.delay)

@@ -1,7 +1,7 @@
 // The rule for which echoes a listener hears of a source. It says nothing of how to find them, and
 // only claims use it.
-import ./acoustics { Bounces, Timing }
-import ./bounces
+import ./acoustics { BounceCount, Timing }
+import ./bouncing
 import ./echoes { Echo }
 import ./grid { Point, Wall }
 import ./rays { Leg }
@@ -13,7 +13,7 @@ pub data Hearing {
   source: Point,
   listener: Point,
   timing: Timing,
-  max_bounces: Bounces,
+  max_bounces: BounceCount,
 }
 
 // Whether the legs are a real path from the listener back to the source, with few enough bounces,
@@ -22,7 +22,7 @@ pub spec fn Hearing.is_audible(self, legs: [Leg], offset: Offset) -> Bool {
   if offset == Offset { x: 0, y: 0 } { return @listener == @source and legs.is_empty() }
   routes.is_route(@walls, legs, @listener, @source, offset)
     and rays.bounce_count(legs) <= @max_bounces
-    and not bounces.is_absorbed(@walls, legs, offset)
+    and not bouncing.is_absorbed(@walls, legs, offset)
 }
 
 // Whether the echo has an audible path, and that path's delay, direction, bounces and energy.
@@ -33,7 +33,7 @@ pub spec fn Hearing.is_real(self, echo: Echo) -> Bool {
     and acoustics.direction(echo.offset) returns _
     and echo.direction == acoustics.direction(echo.offset)
     and echo.bounces.size == rays.bounce_count(legs)
-    and bounces.are_along(echo.bounces, @walls, legs, echo.offset)
+    and bouncing.are_along(echo.bounces, @walls, legs, echo.offset)
     and acoustics.is_energy_after(echo.energy, echo.bounces.map(bounce => bounce.absorption))
     and 0 < echo.energy <= 1
 }

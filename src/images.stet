@@ -242,16 +242,18 @@ fn Beam.split(self, walls: [Wall]) -> List<Wedge> {
 pub type Images { beams: List<Beam> }
 
 // Whether the beams follow every ray from the source, through that many bounces.
-pub spec fn Images.are_complete(self, walls: [Wall], source: Point, bounces: Int) -> Bool {
+pub spec fn Images.are_complete(self, walls: [Wall], source: Point, max_bounces: Int) -> Bool {
   every heading: Heading {
     every ray: Ray {
-      if is_ray(ray) { @follow(walls, View.around(source, heading), ray, bounces) }
+      if is_ray(ray) {
+        @follow(walls, View.around(source, heading), ray, max_bounces)
+      }
     }
   }
 }
 
-pub fn Images.of(walls: [Wall], source: Point, bounces: Size) -> Images {
-  claim result.are_complete(walls, source, bounces)
+pub fn Images.of(walls: [Wall], source: Point, max_bounces: Size) -> Images {
+  claim result.are_complete(walls, source, max_bounces)
 
   var images = Images { beams: [] }
   quadrant = Wedge { first: Ray { x: 1, y: 0 }, last: Ray { x: 0, y: 1 }, end: none }
@@ -259,7 +261,7 @@ pub fn Images.of(walls: [Wall], source: Point, bounces: Size) -> Images {
   northwest = Heading { x: -1, y: 1 }
   for heading in [northeast, northwest, northeast.opposite(), northwest.opposite()] {
     frame = Frame { image: source, heading }
-    images.spread(walls, Beam { frame, start: none, wedge: quadrant }, bounces)
+    images.spread(walls, Beam { frame, start: none, wedge: quadrant }, max_bounces)
   }
 
   images
@@ -325,13 +327,14 @@ pub proof fn every_route_is_offered(
   images: Images,
   walls: [Wall],
   source: Point,
-  bounces: Int,
+  max_bounces: Int,
   legs: [Leg],
   listener: Point,
   offset: Offset,
 ) {
-  require images.are_complete(walls, source, bounces)
-  require routes.is_route(walls, legs, source, listener, offset), rays.bounce_count(legs) <= bounces
+  require images.are_complete(walls, source, max_bounces)
+  require routes.is_route(walls, legs, source, listener, offset),
+    rays.bounce_count(legs) <= max_bounces
   claim images.offer(listener, routes.offset_back(offset, legs))
 
   ray = Ray { x: offset.x.abs(), y: offset.y.abs() }
@@ -339,11 +342,11 @@ pub proof fn every_route_is_offered(
 }
 
 // A listener at the source's own point is offered the source, though no ray leads there.
-pub proof fn source_is_offered(images: Images, walls: [Wall], source: Point, bounces: Int) {
-  require images.are_complete(walls, source, bounces), bounces >= 0
+pub proof fn source_is_offered(images: Images, walls: [Wall], source: Point, max_bounces: Int) {
+  require images.are_complete(walls, source, max_bounces), max_bounces >= 0
   claim images.offer(source, Offset { x: 0, y: 0 })
 
   view = View.around(source, Heading { x: 1, y: 1 })
-  prove images.follow(walls, view, Ray { x: 1, y: 1 }, bounces)
+  prove images.follow(walls, view, Ray { x: 1, y: 1 }, max_bounces)
   prove view.bounced(walls, Ray { x: 1, y: 1 }, 0) == view
 }

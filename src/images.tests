@@ -1,7 +1,7 @@
-import ./samples { at, room, wall }
+import ./floor_plans { at, room, wall }
 
-fn seen(walls: [Wall], source: Point, listener: Point, bounces: Size) -> Set<Point> {
-  Images.of(walls, source, bounces).seen_from(listener)
+fn seen(walls: [Wall], source: Point, listener: Point, max_bounces: Size) -> Set<Point> {
+  Images.of(walls, source, max_bounces).seen_from(listener)
 }
 
 test "a room has an image behind each wall" {

@@ -1,20 +1,22 @@
 // Writes the tables as one JSON object, for a game to load. Each listener is on a line of its own.
 import io
 import json { Json }
-import ./acoustics { Bounces, Degrees, Energy, Meters, MetersPerSecond, SamplesPerSecond }
-import ./bounces { Position }
+import ./acoustics { BounceCount, Degrees, Energy, Meters, MetersPerSecond, SamplesPerSecond }
+import ./bouncing { Position }
 import ./findings { Findings }
 import ./likeness { Likeness }
 import ./scene { Scene }
 import ./strongest { Limit }
 
-pub data Settings is Json {
+pub data Settings {
   step: Meters,
   speed: MetersPerSecond,
   rate: SamplesPerSecond,
-  bounces: Bounces,
+  max_bounces: BounceCount,
   strongest: Limit?,
 }
+
+Settings is Json { max_bounces as "bounces" }
 
 data Listener is Json { name: Text, x: Int, y: Int, echoes: List<Echo> }
 

@@ -2,7 +2,7 @@
 import cli
 import io
 import system
-import ./acoustics { Bounces, Meters, MetersPerSecond, SamplesPerSecond, Timing }
+import ./acoustics { BounceCount, Meters, MetersPerSecond, SamplesPerSecond, Timing }
 import ./findings { Findings }
 import ./json_report
 import ./scene
@@ -22,7 +22,7 @@ import ./tolerances { Tolerance }
 //     area NAME X1 Y1 X2 Y2 EVERY (a rectangle of listening points, EVERY steps apart)
 data Options {
   file: cli.FileOrDash?,  // the scene, or else standard input
-  bounces: Bounces = 3,  // the most walls that an echo bounces off
+  max_bounces: BounceCount = 3,  // the most walls that an echo bounces off
   rate: SamplesPerSecond = 48_000,  // audio samples per second
   speed: MetersPerSecond = 343,  // the speed of sound, in meters per second
   strongest: Limit?,  // list only the N rows of each source that have the most energy
@@ -33,7 +33,7 @@ data Options {
 
 Options is cli.Cli {
   file as "SCENE",
-  bounces as "-b --bounces",
+  max_bounces as "-b --bounces",
   rate as "-r --rate",
   alike as "--alike SAMPLES,DEGREES,PERCENT"
 }
@@ -45,7 +45,7 @@ claim before json_report.write(plan, _, findings, _) { are_as_asked(findings, pl
 spec fn are_as_asked(findings: Findings, plan: scene.Scene) -> Bool {
   any cli.read<Options>(_, _, _, _, _) returned options {
     timing = Timing { step: plan.step, speed: options.speed, rate: options.rate }
-    tables.are_right(findings.tables, plan, timing, options.bounces, options.strongest)
+    tables.are_right(findings.tables, plan, timing, options.max_bounces, options.strongest)
       and every table in findings.tables { (table.paths is not none) == options.paths }
       and findings.alike?.tolerance == options.alike
   }
@@ -56,7 +56,7 @@ fn Options.json_settings(self, step: Meters) -> json_report.Settings {
     step,
     speed: @speed,
     rate: @rate,
-    bounces: @bounces,
+    max_bounces: @max_bounces,
     strongest: @strongest,
   }
 }
@@ -74,7 +74,7 @@ fn main() -> u8 {
   plan = scene.parse(input) catch e { return report_error(1, e.message()) }
 
   timing = Timing { step: plan.step, speed: options.speed, rate: options.rate }
-  found = tables.build(plan, timing, options.bounces, options.paths, options.strongest)
+  found = tables.build(plan, timing, options.max_bounces, options.paths, options.strongest)
   findings = Findings(found, options.alike)
   io.with_stdout(add => {
     if options.json {

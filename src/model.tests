@@ -19,9 +19,9 @@ data Shot { x: F64, y: F64, vertical: List<Hit>, horizontal: List<Hit>, spots: L
 
 const hair = 0.000001
 
-fn all_images(walls: [Wall], source: Point, bounces: Int) -> Set<Point> {
+fn all_images(walls: [Wall], source: Point, max_bounces: Int) -> Set<Point> {
   var images = Set.of([source])
-  for _ in 0..bounces {
+  for _ in 0..max_bounces {
     for image in images.keys() {
       for wall in walls {
         if wall.west == wall.east {

@@ -1,4 +1,4 @@
-import ./samples { at, room, wall }
+import ./floor_plans { at, room, wall }
 
 const northeast = Heading { x: 1, y: 1 }
 const east = Heading { x: 1, y: 0 }

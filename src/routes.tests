@@ -1,4 +1,4 @@
-import ./samples { at, room, wall }
+import ./floor_plans { at, room, wall }
 
 fn leg_count(walls: [Wall], from: Point, to: Point, x: Span, y: Span) -> Int? {
   trace(walls, from, to, Offset { x, y }).map(legs => legs.size)

@@ -1,4 +1,4 @@
-import ./samples { at, wall }
+import ./floor_plans { at, wall }
 
 const hall = """
   # A comment

@@ -9,7 +9,7 @@
 part proofs/twins, proofs/ranks, proofs/delays
 
 import ./acoustics { Energy }
-import ./bounces
+import ./bouncing
 import ./echoes { Echo }
 import ./hearing { Hearing, is_by_delay }
 import ./rays

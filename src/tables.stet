@@ -1,8 +1,8 @@
 // Builds each listening point's echo table, which has the echoes of every source.
 part proofs/rows
 
-import ./acoustics { Bounces, Degrees, Energy, Timing }
-import ./bounces { Bounce }
+import ./acoustics { BounceCount, Degrees, Energy, Timing }
+import ./bouncing { Bounce }
 import ./echoes { Echo, Sound }
 import ./hearing { Hearing, is_by_delay }
 import ./scene { Place, Scene, Source }
@@ -56,7 +56,7 @@ fn Table.add(edit self, source: Size, take heard: List<Echo>, limit: Limit?) {
 pub fn build(
   scene: Scene,
   timing: Timing,
-  max_bounces: Bounces,
+  max_bounces: BounceCount,
   keeps_paths: Bool = false,
   limit: Limit? = none,
 ) -> List<Table> {
@@ -66,10 +66,10 @@ pub fn build(
 
   empty = Table { rows: [], paths: if keeps_paths { [] } else { none } }
   var tables = List.filled(scene.listeners.size, empty)
-  for source, place in scene.sources {
+  for position, source in scene.sources {
     // Every table is right for the sources so far.
     invariant every j in 0..tables.size {
-      every done in 0..source {
+      every done in 0..position {
         tables[j].follows(
           done,
           hearing_in(scene, timing, max_bounces, scene.sources[done], scene.listeners[j]),
@@ -79,16 +79,19 @@ pub fn build(
     }
 
     // A source that stays put is mirrored once, and a clap again at each listener.
-    fixed = if place.point is some(point) {
+    fixed = if source.point is some(point) {
       Sound(scene.walls, point, timing, max_bounces)
     } else {
       none
     }
 
     tables.parallel_each((i, edit table) => {
-      invariant every j, other in tables { other.is_well_formed(source + Int(j < i), keeps_paths) }
+      invariant every j, other in tables {
+        other.is_well_formed(position + Int(j < i), keeps_paths)
+      }
+
       invariant every j in 0..tables.size {
-        every done in 0..source + Int(j < i) {
+        every done in 0..position + Int(j < i) {
           tables[j].follows(
             done,
             hearing_in(scene, timing, max_bounces, scene.sources[done], scene.listeners[j]),
@@ -104,7 +107,7 @@ pub fn build(
         Sound(scene.walls, listener.point, timing, max_bounces).heard_at(listener.point)
       }
 
-      table.add(source, heard, limit)
+      table.add(position, heard, limit)
     })
   }
 

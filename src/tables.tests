@@ -64,7 +64,7 @@ type Half = Int where -1 <= it <= 6
 
 test "a clap's rows at each point are those of a source placed there" (
   halves: [(Half, Half); 3],
-  max_bounces: Bounces,
+  max_bounces: BounceCount,
 ) {
   points = halves.map(((x, y)) => "{2 * x + 1} {2 * y + 1}")
   var text = "{hall}\nclap me\nsource bell 9 3\nclap cane"

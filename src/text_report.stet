@@ -1,7 +1,7 @@
 // Writes the tables for people. It has no borders or colors, so that a screen reader can read it.
 import io
 import unicode
-import ./bounces { Bounce }
+import ./bouncing { Bounce }
 import ./findings { Findings }
 import ./likeness { Likeness }
 import ./scene { Scene }

@@ -1,8 +1,8 @@
 // Random scenes, what their reports should say, and a way to read a report back.
 import json { Json }
 import random
-import ../acoustics { Bounces, Energy, Timing }
-import ../bounces { Position }
+import ../acoustics { BounceCount, Energy, Timing }
+import ../bouncing { Position }
 import ../scene
 import ../tables
 
@@ -49,7 +49,7 @@ fn report_of(take listeners: List<Listener>) -> Report {
   Report { listeners, identical: names_by_rows.values().filter(names => names.size > 1) }
 }
 
-pub fn expected_report(input: Str, max_bounces: Bounces, has_paths: Bool) -> Report {
+pub fn expected_report(input: Str, max_bounces: BounceCount, has_paths: Bool) -> Report {
   plan = scene.parse(input)
   found = tables.build(plan, Timing { step: 1, speed: 343, rate: 48_000 }, max_bounces, has_paths)
   var listeners = List<Listener>()

@@ -12,10 +12,10 @@ spec fn View.mirrored(self, line: Line) -> View {
 }
 
 // The ray's view after that many bounces, or none if it runs out of walls to hit.
-spec fn View.bounced(self, walls: [Wall], ray: Ray, bounces: Int) -> View? {
-  if bounces <= 0 { return self }
+spec fn View.bounced(self, walls: [Wall], ray: Ray, count: Int) -> View? {
+  if count <= 0 { return self }
   line = try @first_hit(walls, ray)
-  @mirrored(line).bounced(walls, ray, bounces - 1)
+  @mirrored(line).bounced(walls, ray, count - 1)
 }
 
 // Whether the beam has the ray, in this view, from its start to the first wall that it hits.
@@ -24,8 +24,8 @@ spec fn Beam.carries(self, walls: [Wall], view: View, ray: Ray) -> Bool {
 }
 
 // Whether some beam carries the ray at first, and after each of that many bounces.
-spec fn Images.follow(self, walls: [Wall], first: View, ray: Ray, bounces: Int) -> Bool {
-  every count in 0..=bounces {
+spec fn Images.follow(self, walls: [Wall], first: View, ray: Ray, max_bounces: Int) -> Bool {
+  every count in 0..=max_bounces {
     if first.bounced(walls, ray, count) is some(view) {
       any beam in @beams { beam.carries(walls, view, ray) }
     }

@@ -46,7 +46,7 @@ pub spec fn Table.follows(self, source: Int, rule: Hearing, limit: Limit?) -> Bo
 spec fn hearing_in(
   scene: Scene,
   timing: Timing,
-  max_bounces: Bounces,
+  max_bounces: BounceCount,
   source: Source,
   listener: Place,
 ) -> Hearing {
@@ -64,13 +64,13 @@ pub spec fn are_right(
   tables: [Table],
   scene: Scene,
   timing: Timing,
-  max_bounces: Bounces,
+  max_bounces: BounceCount,
   limit: Limit?,
 ) -> Bool {
   tables.size == scene.listeners.size and every i, listener in scene.listeners {
     (every row in tables[i].rows { row.source < scene.sources.size })
-      and every source, place in scene.sources {
-        tables[i].follows(source, hearing_in(scene, timing, max_bounces, place, listener), limit)
+      and every position, source in scene.sources {
+        tables[i].follows(position, hearing_in(scene, timing, max_bounces, source, listener), limit)
       }
   }
 }

@@ -99,21 +99,17 @@ proof fn stretching_keeps_bounces(
   view: View,
   walls: [Wall],
   long: [Wall],
-  bounces: Int,
+  count: Int,
 ) {
   require straightens(stretch, ray, unit), are_stretched(stretch, walls, long)
-  claim view.stretched(stretch).bounced(long, unit, bounces)
-    == if view.bounced(walls, ray, bounces) is some(after) {
-      after.stretched(stretch)
-    } else {
-      none
-    }
+  claim view.stretched(stretch).bounced(long, unit, count)
+    == if view.bounced(walls, ray, count) is some(after) { after.stretched(stretch) } else { none }
 
   stretching_keeps_the_first_hit(stretch, ray, unit, view, walls, long)
-  if bounces > 0 and view.first_hit(walls, ray) is some(line) {
+  if count > 0 and view.first_hit(walls, ray) is some(line) {
     prove view.stretched(stretch).mirrored(line.stretched(stretch))
       == view.mirrored(line).stretched(stretch)
-    stretching_keeps_bounces(stretch, ray, unit, view.mirrored(line), walls, long, bounces - 1)
+    stretching_keeps_bounces(stretch, ray, unit, view.mirrored(line), walls, long, count - 1)
   }
 }
 

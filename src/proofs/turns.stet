@@ -1,6 +1,6 @@
 // A path's bounces absorb the same in both directions. The two lists aren't quite each other's
 // reverse, since both have a corner's vertical wall first.
-part of bounces
+part of bouncing
 
 spec fn absorptions(bounces: [Bounce]) -> [Absorption] { bounces.map(bounce => bounce.absorption) }
 

@@ -52,7 +52,7 @@ proof fn echo_has_a_twin(rule: Hearing, echo: Echo, back: [Echo]) {
     legs_back = routes.route_back(legs, rule.source, echo.offset)
     routes.routes_are_reversible(rule.walls, legs, rule.listener, rule.source, echo.offset)
     rays.way_back_bounces_as_often(legs, legs_back)
-    bounces.absorbing_is_reversible(rule.walls, legs, rule.listener, rule.source, echo.offset)
+    bouncing.absorbing_is_reversible(rule.walls, legs, rule.listener, rule.source, echo.offset)
     prove swapped(rule).is_audible(legs_back, offset)
   }
 
@@ -71,7 +71,7 @@ proof fn twins_are_as_strong(rule: Hearing, echo: Echo, twin: Echo) {
     routes.routes_are_reversible(rule.walls, legs, rule.listener, rule.source, echo.offset)
     prove routes.trace(rule.walls, rule.source, rule.listener, twin.offset) is some(legs_back)
       and legs_back == routes.route_back(legs, rule.source, echo.offset)
-    bounces.way_back_absorbs_the_same(
+    bouncing.way_back_absorbs_the_same(
       rule.walls, legs, rule.listener, rule.source, echo.offset, echo.bounces, twin.bounces,
     )
   }
