@@ -1,26 +1,43 @@
 # echoes
 
-Finds the paths by which sound bounces from each source to each listening point of a floor plan,
-and lists their delays and directions for an audio game. It also flags listening points that a
-player couldn't tell apart, because their echo tables are identical or nearly so.
+`echoes` is a command for makers of audio games, in which blind players learn a room from its
+echoes. You give it a floor plan with walls, sounds and listening points. It finds the paths by which
+each sound reaches each point, and lists their delays and directions for your game to play. It also
+flags the points that a player couldn't tell apart.
 
-Build it with `stet release -o out/echoes`.
+## A first scene
+This scene is examples/yard.txt. Its numbers are coordinates on a grid, in meters.
 
-    $ out/echoes examples/hall.txt --bounces 2 --paths
-    listener door at (2, 2): 1 path
-    source    delay  direction    energy  via
-    fountain   1093        130  0.902500  (12, 6.333) (4.4, 0)
+    # A wall runs from west to east, and takes a quarter of a sound's energy.
+    wall -9 0 9 0 0.25
 
-    listener corner at (10, 2): 11 paths
-    source    delay  direction    energy  via
-    fountain    420          0  1.000000  direct
-    fountain    505         34  0.950000  (12, 5)
-    ...
+    source bell 0 4
 
-    identical tables (all silent): garden street
+    listener gate 6 4
+    listener shed 0 -4   # these two are behind the wall
+    listener well 3 -4
+
+Build the command with `stet release -o out/echoes`, and then run it on the scene:
+
+    $ out/echoes examples/yard.txt
+    listener gate at (6, 4): 2 paths
+    source  delay  direction    energy
+    bell      840        270  1.000000
+    bell     1399        217  0.750000
+
+    listener shed at (0, -4): 0 paths
+
+    listener well at (3, -4): 0 paths
+
+    identical tables (all silent): shed well
+
+At the gate, the bell arrives from the west after 840 audio samples. Its echo off the wall follows
+from the southwest, with three quarters of the energy. The shed and the well hear nothing, so their
+tables are flagged as identical. Add `--json` to get the same tables in a form that a game can load.
 
 ## The scene
-It's read from the named file, or from standard input. `#` begins a comment.
+A scene is read from the named file, or from standard input. It has these kinds of line, and `#`
+begins a comment.
 
 | Line | Meaning |
 |-|-|
@@ -46,6 +63,8 @@ none left is refused. Areas may overlap or share a name, so long as no two point
 A scene's areas may have 250,000 points in all, counting those on walls.
 
 ## Options and output
+An option's default is in parentheses.
+
 | Option | Meaning |
 |-|-|
 | `-b`, `--bounces N` | The most walls that an echo bounces off, from 0 to 8 (3) |
@@ -56,17 +75,33 @@ A scene's areas may have 250,000 points in all, counting those on walls.
 | `--paths` | Also list where each echo bounces, from the source on |
 | `--json` | Print one JSON object, with `settings`, `listeners`, `identical` and, with `--alike`, `alike` |
 
+Each listening point has a table, with a row for each path that reaches it.
 - **delay** is the time from the source, in whole samples.
 - **direction** is where the sound comes from, in degrees clockwise from north. It's rounded to the
   nearest degree, but one within a trillionth of a degree of a half may go either way. For a source
   at the listener's own point it's `here`, or `null` in JSON.
 - **energy** is the share that the walls leave. Fading with distance is left to the game.
 
-A path that hits an inside corner exactly comes straight back, as one echo off two walls. One that
-hits an outside corner or the free end of a wall exactly is dropped.
+With `--paths`, a row also says where its echo bounces. In examples/hall.txt, the fountain is around
+a corner from the door, so the door hears it only off two walls:
+
+    $ out/echoes examples/hall.txt --bounces 2 --paths | head -n 3
+    listener door at (2, 2): 1 path
+    source    delay  direction    energy  via
+    fountain   1093        130  0.902500  (12, 6.333) (4.4, 0)
 
 The exit code is 0 even if tables are flagged, 1 for a mistake in the scene, 2 for a bad option or
 an unreadable file, and 3 if the output couldn't be written. It's 141 if a pipe's reader goes away.
+
+## Which paths are heard
+A table lists the paths that are *audible*. A path is audible if:
+- it bounces on real stretches of wall, and passes through none;
+- it doesn't graze a wall, by touching a free end or an outside corner, or by running along the wall;
+- it has no more bounces than were asked for;
+- it has no bounce off a wall that absorbs everything.
+
+So even the direct sound is dropped if it grazes a wall. A path that hits an inside corner exactly
+comes straight back, as one echo off two walls, and that counts as two bounces.
 
 ## Surveying a level
 To find the places that sound the same to a player who claps, add a clap and cover the rooms with
@@ -76,18 +111,10 @@ areas. examples/offices.txt has the walls of two offices, one 10 cm wider than t
     area west 10 10 20 10 10
     area east 40 10 50 10 10
 
-This allows 2 milliseconds, 5 degrees and a fifth of the energy:
+This command allows 2 milliseconds, 5 degrees and a fifth of the energy. It shows just the end of the
+report, which comes after the tables:
 
-    $ out/echoes examples/offices.txt --bounces 1 --alike 96,5,20
-    listener west:10,10 at (10, 10): 5 paths
-    source  delay  direction    energy
-    me          0       here  1.000000
-    me        280        180  0.900000
-    me        280        270  0.800000
-    me        560         90  0.800000
-    me        840          0  0.900000
-    ...
-
+    $ out/echoes examples/offices.txt --bounces 1 --alike 96,5,20 | tail -n 3
     no identical tables
     alike tables: west:10,10 east:40,10
     alike tables: west:20,10 east:50,10
@@ -107,17 +134,17 @@ If a game's mixer can play only so many echoes of a sound, `--strongest N` lists
 each source that have the most energy, as printed. The direct sound counts as a row, and a clap as a
 source. The rows keep their order and their bounces, and the heading counts those that are listed.
 
-    $ out/echoes examples/offices.txt --bounces 1 --strongest 4
+    $ out/echoes examples/offices.txt --bounces 1 --strongest 4 | head -n 6
     listener west:10,10 at (10, 10): 4 paths
     source  delay  direction    energy
     me          0       here  1.000000
     me        280        180  0.900000
     me        280        270  0.800000
     me        840          0  0.900000
-    ...
 
 Where equal energies compete for the last places, the rows that come first in the full table win:
-the shorter delay, and then the smaller direction. Above, the 0.8 at 280 samples beat the one at 560.
+the shorter delay, and then the smaller direction. Above, the 0.8 at 280 samples beat another, which
+the full table has at 560.
 
 Tables are identical or alike by the rows that are listed, since those are all that a player hears.
 So the option can flag points that the full tables tell apart, and it can lose alike pairs too. Two
@@ -129,6 +156,54 @@ Where paths tie in both energy and delay, `--strongest` may list another of them
 listener are swapped, even if one of them hits a corner. The delays stay the same.
 
 In JSON, `settings` also has `"strongest":N`.
+
+## What's proved, and what's tested
+Paths and delays are worked out exactly, in whole numbers. A proof covers every scene, while a test
+tries only some.
+
+These are proved of the tables:
+- A listener's full table has one row for each audible path from each source, and no other row. For
+  a clap, those are the paths from a source at the listener's own point. src/hearing.stet states this
+  rule.
+- Without `--strongest`, the table is the full one. With it, the table keeps N of each source's rows,
+  or all if there are fewer. They're unchanged, and in the same order. No row is left out in favor of
+  a weaker one of the same source, and a tie goes to the earlier row.
+- A row's delay is its path's travel time, rounded to the nearest sample. Its energy is what the
+  path's walls leave, rounded up to a millionth. Where walls overlap, the most absorbent counts.
+- Swapping source and listener gives the same list of delays, with or without `--strongest`. In the
+  full tables, each delay also has the same energies. src/swapping.stet proves both.
+- A corner does the same to a path in both directions. The flat face of a wall always reflects it,
+  and an inside corner always sends it back.
+- Rows are in order of source, delay, direction and energy. With `--paths`, each row has its own
+  path's bounces, in order from the source, and placed to the nearest thousandth of a step.
+
+These are proved of the points that are flagged. With `--strongest`, only the rows that are kept count.
+- Points are grouped as identical exactly when their tables have the same rows. None is named twice.
+- `--alike` pairs a point with exactly the later points whose tables are alike with its own, once
+  each and in order. Of a group of identical tables, only the first point takes part.
+- Whether two tables are alike doesn't depend on which comes first. src/tolerances.stet and
+  src/pairings.stet state what close and alike mean.
+
+These are proved of the scene:
+- No scene is accepted with a source or a listener on a wall.
+- An area's rectangle is filled with just the points at its spacing, in order.
+
+These are only tested:
+- A row's direction. It's proved to come from the row's own path, but not to be the right number of
+  degrees. That uses floating point, and is compared with a plain model on random floor plans.
+- Reading the scene and the options, and that a good scene is accepted. That includes an area's corners,
+  its points' names and place among the listeners, and that only those on walls are skipped.
+- Which mistake is reported, if a scene has several.
+- That a comment hides no line behind a break. That's tried on comments of every kind.
+- Going through the points for `--alike`, and printing every table, group and pair under the right
+  names, as text or JSON. Both are read back on random scenes.
+- That `--alike` looks at few tables if their sources or delays are far apart, and is quick on the
+  field and the hall in the next section.
+
+The proofs cover runs that finish. They don't rule out a crash, or say how long a run takes. Two
+things are checked as the program runs:
+- A number that overflows would stop the program. None does in tests at the limits of the grid.
+- Each echo's bounces are counted, and one with too many would be dropped.
 
 ## Time and memory
 The time grows with the number of walls times the number of echoes, and the listeners are shared
@@ -155,7 +230,7 @@ These were measured on four cores with `--alike 96,5,20`, and a busy machine can
 | The same, with five sources | `-b 8` | 5 | 12 |
 | 10,000 points 10 cm apart in 100 small rooms of one shape, with a clap | `-b 8` | 10 | 3 |
 
-It's still slow, even if it finds few pairs, where each point has thousands of others with nearly
+`--alike` is slow, even if it finds few pairs, where each point has thousands of others with nearly
 its delays. Directions and energies don't narrow the search. These kinds of survey can take minutes:
 - Points that are very close together, above all with many rows. 96 samples are 69 cm of travel. For
   40,000 points 1.5 cm apart in one room, with 8 bounces, it adds 2 minutes.
@@ -170,54 +245,3 @@ printed as they're found, 128 points' worth at a time.
 `--strongest` saves memory and output, but every echo is still traced. With 8 bounces and
 `--strongest 16`, a clap at 10,000 points in one room is 11 MB of JSON in place of 93. At 250,000
 points it takes about 16 seconds and 380 MB of memory.
-
-## What's proved, and what's tested
-Paths and delays are worked out exactly, in whole numbers. Call a path *audible* if:
-- it bounces on real stretches of wall, and passes through none;
-- it doesn't graze a wall, by touching a free end or an outside corner, or by running along the wall;
-- it has no more bounces than were asked for, counting an inside corner as two;
-- it has no bounce off a wall that absorbs everything.
-
-So even the direct sound is dropped if it grazes a wall. src/hearing.stet states this rule.
-
-These are proved of the tables:
-- A listener's full table has one row for each audible path from each source, and no other row. For
-  a clap, those are the paths from a source at the listener's own point.
-- Without `--strongest`, the table is the full one. With it, the table keeps N of each source's rows,
-  or all if there are fewer. They're unchanged, and in the same order. No row is left out in favor of
-  a weaker one of the same source, and a tie goes to the earlier row.
-- A row's delay is its path's travel time, rounded to the nearest sample. Its energy is what the
-  path's walls leave, rounded up to a millionth. Where walls overlap, the most absorbent counts.
-- Swapping source and listener gives the same list of delays, with or without `--strongest`. In the
-  full tables, each delay also has the same energies.
-- A corner does the same to a path in both directions. The flat face of a wall always reflects it,
-  and an inside corner always sends it back.
-- Rows are in order of source, delay, direction and energy. With `--paths`, each row has its own
-  path's bounces, in order from the source, and placed to the nearest thousandth of a step.
-
-These are proved of the points that are flagged. With `--strongest`, only the rows that are kept count.
-- Points are grouped as identical exactly when their tables have the same rows. None is named twice.
-- `--alike` pairs a point with exactly the later points whose tables are alike with its own, once
-  each and in order. Of a group of identical tables, only the first point takes part.
-- Whether two tables are alike doesn't depend on which comes first. src/tolerances.stet and
-  src/pairings.stet state what close and alike mean.
-
-These are proved of the scene:
-- No scene is accepted with a source or a listener on a wall.
-- An area's rectangle is filled with just the points at its spacing, in order.
-
-These are only tested:
-- A row's direction. It's proved to come from the row's own path, but not to be the right number of
-  degrees. That uses floating point, and is compared with a plain model on random floor plans.
-- Reading the scene and the options, and that a good scene is accepted. That includes an area's corners,
-  its points' names and place among the listeners, and that only those on walls are skipped.
-- That a comment hides no line behind a break. That's tried on comments of every kind.
-- Going through the points for `--alike`, and printing every table, group and pair under the right
-  names, as text or JSON. Both are read back on random scenes.
-- That `--alike` looks at few tables if their sources or delays are far apart, and is quick on the
-  field and the hall above.
-
-The proofs cover runs that finish. They don't rule out a crash, or say how long a run takes. Two
-things are checked as the program runs:
-- A number that overflows would stop the program. None does in tests at the limits of the grid.
-- Each echo's bounces are counted, and one with too many would be dropped.
