@@ -61,12 +61,6 @@ fn mark_those_taking_part(tables: [Table], groups: [List<Int>]) -> List<Bool> {
   claim marks_those_taking_part(result, tables)
 
   repeats = groups.flat_map(group => copy group[1..])
-  prove every group in groups {
-    every at in group[1..] { not takes_part(tables, at) }
-  } by {
-    prove group[0] < at and tables[group[0]].rows == tables[at].rows
-  }
-
   prove every at in repeats { not takes_part(tables, at) }
   var marks = List.filled(tables.size, true)
   for at in repeats { marks[at] = false }

@@ -69,8 +69,6 @@ proof fn twins_are_as_strong(rule: Hearing, echo: Echo, twin: Echo) {
   if echo.offset != Offset { x: 0, y: 0 }
       and routes.trace(rule.walls, rule.listener, rule.source, echo.offset) is some(legs) {
     routes.routes_are_reversible(rule.walls, legs, rule.listener, rule.source, echo.offset)
-    prove routes.trace(rule.walls, rule.source, rule.listener, twin.offset) is some(legs_back)
-      and legs_back == routes.route_back(legs, rule.source, echo.offset)
     bouncing.way_back_absorbs_the_same(
       rule.walls, legs, rule.listener, rule.source, echo.offset, echo.bounces, twin.bounces,
     )
