@@ -239,9 +239,9 @@ its delays. Directions and energies don't narrow the search. These kinds of surv
 - A very wide SAMPLES, which compares every two tables. For 250,000 points around one source,
   `--alike 1000000,0,0` adds 8 minutes, and lists 350 million pairs.
 
-The tables are held in memory, at about 100 bytes a row without `--paths`. The alike pairs are
+The tables are held in memory, at about 70 bytes a row without `--paths`. The alike pairs are
 printed as they're found, 128 points' worth at a time.
 
 `--strongest` saves memory and output, but every echo is still traced. With 8 bounces and
 `--strongest 16`, a clap at 10,000 points in one room is 11 MB of JSON in place of 93. At 250,000
-points it takes about 16 seconds and 380 MB of memory.
+points it takes about 16 seconds and 220 MB of memory.

@@ -136,7 +136,7 @@ pub spec fn are_identical_groups(groups: [List<Int>], tables: [Table]) -> Bool {
 pub fn identical_groups(tables: [Table]) -> List<List<Int>> {
   claim are_identical_groups(result, tables)
 
-  var groups = Map<List<Row>, List<Int>>()
+  var groups = Map<[Row], List<Int>>()
   for at, table in tables {
     invariant every rows, group in groups {
       group.size > 0
